@@ -18,6 +18,7 @@ pub type Unreadable =
   | bad_checksum
   | bad_tag
   | repeated_section(Tag)
+  | no_pool
   | damaged_section(Tag)
   | trailing_bytes(Size)
 
@@ -29,6 +30,7 @@ pub fn Unreadable.message(self) -> Text {
     :bad_checksum => "it's damaged: its checksum is wrong"
     :bad_tag => "it's damaged: a section's tag isn't four letters or digits"
     :repeated_section(tag) => "it has section {tag} twice"
+    :no_pool => "it has no string pool"
     :damaged_section(tag) => "its section {tag} is damaged"
     :trailing_bytes(count) => "it has {count.with_noun("byte", "bytes")} after its end"
   }
