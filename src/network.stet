@@ -1,0 +1,151 @@
+// Devices, ports, cables and settings, and the changes that a fault can make to them.
+import ./records { Mistake, Record }
+
+// Where a setting is kept. Its owner is a device or a port.
+pub data Slot { owner: Text, key: Text }
+
+pub type Change = set(Slot, Text) | unset(Slot) | unplug(Text, Text) | plug(Text, Text)
+
+pub type Network {
+  pub readonly models: Map<Text, Text> = Map(),  // by the device's name
+  pub readonly ports: Set<Text> = Set(),
+  pub readonly peers: Map<Text, Text> = Map(),  // A cable is here twice, once from each end.
+  pub readonly settings: Map<Slot, Text> = Map(),
+}
+
+pub fn Network.new() -> Network { Network {} }
+
+pub fn Network.add_device(edit self, name: Str, model: Str) {
+  if name.is_empty() or name.has(':') { refuse("a device's name can't be empty or have a colon") }
+  if @models.has(name) { refuse("there's already a device {name}") }
+  @models[name] = model
+}
+
+pub fn Network.add_port(edit self, port: Str) {
+  (device, name) = port.cut(':')
+  if (name else "").is_empty() { refuse("a port is written DEVICE:PORT, as in r1:eth0") }
+  if not @models.has(device) { refuse("there's no device {device}") }
+  if not @ports.add(port) { refuse("there's already a port {port}") }
+}
+
+pub fn Network.add_cable(edit self, a: Str, b: Str) {
+  @check_ends(a, b)
+  for port in [a, b] {
+    if @peers.has(port) { refuse("{port} already has a cable") }
+  }
+
+  @apply(:plug(a, b))
+}
+
+pub fn Network.add_setting(edit self, slot: Slot, value: Str) {
+  @check_owner(slot)
+  if @settings.has(slot) { refuse("{slot.owner} already has a setting {slot.key}") }
+  @apply(:set(slot, value))
+}
+
+// Fails unless a fault that has made the `earlier` changes can make this one too.
+pub fn Network.check_change(self, change: Change, earlier: [Change]) {
+  match change {
+    :set(slot, _) | :unset(slot) => @check_owner(slot)
+    :unplug(a, b) | :plug(a, b) => @check_ends(a, b)
+  }
+
+  // A student would be given points to find something that isn't there.
+  if @shows(change) {
+    refuse("this would change nothing, since the network is already like that")
+  }
+
+  for other in earlier {
+    is_replugging = other is :unplug(_, _) and change is :plug(_, _)
+    if other.overlaps(change) and not is_replugging { refuse("this fault already changes that") }
+  }
+
+  if change is :plug(a, b) {
+    for port in [a, b] {
+      if @peers.has(port) and not earlier.any(other => other.uses_port(port)) {
+        refuse("{port} has a cable, which this fault would have to unplug")
+      }
+    }
+  }
+}
+
+fn Network.check_owner(self, slot: Slot) {
+  if not @models.has(slot.owner) and not @ports.has(slot.owner) {
+    refuse("there's no device or port {slot.owner}")
+  }
+}
+
+fn Network.check_ends(self, a: Str, b: Str) {
+  for port in [a, b] {
+    if not @ports.has(port) { refuse("there's no port {port}") }
+  }
+
+  if a == b { refuse("a cable needs two different ports") }
+}
+
+fn refuse(message: Str) { fail Mistake { message } }
+
+// Returns true if the network is as the change would leave it.
+pub fn Network.shows(self, change: Change) -> Bool {
+  match change {
+    :set(slot, value) => @settings.get(slot) == value
+    :unset(slot) => not @settings.has(slot)
+    :unplug(a, b) => @peers.get(a) != b
+    :plug(a, b) => @peers.get(a) == b
+  }
+}
+
+pub fn Network.apply(edit self, change: Change) {
+  match change {
+    :set(slot, value) => @settings[slot] = value
+    :unset(slot) => _ = @settings.swap_remove(slot)
+    :unplug(a, b) => {
+      _ = @peers.swap_remove(a)
+      _ = @peers.swap_remove(b)
+    }
+    :plug(a, b) => {
+      @peers[a] = b
+      @peers[b] = a
+    }
+  }
+}
+
+// Returns true if the two change the same setting or the same port, so that one could hide the
+// other.
+pub fn Change.overlaps(self, other: Change) -> Bool {
+  match self {
+    :set(slot, _) | :unset(slot) => other.uses_slot(slot)
+    :unplug(a, b) | :plug(a, b) => other.uses_port(a) or other.uses_port(b)
+  }
+}
+
+fn Change.uses_slot(self, wanted: Slot) -> Bool {
+  match self {
+    :set(slot, _) | :unset(slot) => slot == wanted
+    :unplug(_, _) | :plug(_, _) => false
+  }
+}
+
+fn Change.uses_port(self, port: Str) -> Bool {
+  match self {
+    :set(_, _) | :unset(_) => false
+    :unplug(a, b) | :plug(a, b) => a == port or b == port
+  }
+}
+
+// Cables and settings are sorted, since one that came last, or whose ends were the other way round,
+// would show a student where a fault was planted.
+pub fn Network.records(self) -> List<Record> {
+  devices = @models.map((name, model) => Record { kind: :device, fields: [name, model] })
+  ports = @ports.map(port => Record { kind: :port, fields: [port] })
+  cables =
+    @peers.filter_map((a, b) => if a < b { Record { kind: :cable, fields: [a, b] } } else { none })
+  settings =
+    @settings.map((slot, value) => Record { kind: :setting, fields: [slot.owner, slot.key, value] })
+  devices + ports + in_order(cables) + in_order(settings)
+}
+
+fn in_order(take records: List<Record>) -> List<Record> {
+  records.sort_with((a, b) => a.fields < b.fields)
+  records
+}
