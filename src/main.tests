@@ -1,0 +1,42 @@
+// These tests run the real main on a simulated machine.
+import server/scenarios { CommandResult, read_file, read_file_bytes, run_command, write_file }
+
+const example: Str = embed "../examples/branch-office.txt"
+
+// Runs a test's commands on a machine that has the example's source and its master.
+fn with_master(scene: fn()) {
+  scenarios.run(main, autostart: false, files: [("lab.txt", example)], () => {
+    expect run_command("build lab.txt -o master.lab") == CommandResult {}
+    scene()
+  })
+}
+
+fn refusal(message: Str) -> CommandResult {
+  CommandResult { exit_code: 1, stderr: "labmaker: {message}\n" }
+}
+
+test "build replaces a different master only when it's told to, and never its source"
+    with scenarios {
+  with_master(() => {
+    expect run_command("build lab.txt -o master.lab") == CommandResult {}
+    write_file("new.txt", "title New")
+    expect run_command("build new.txt -o master.lab")
+      == refusal("master.lab exists. To replace it, add --replace")
+    expect read_file_bytes("master.lab") == source.build(example)
+    expect run_command("build new.txt -o master.lab --replace") == CommandResult {}
+    expect read_file_bytes("master.lab") == source.build("title New")
+    expect run_command("build new.txt -o ./new.txt --replace")
+      == refusal("the master can't replace its source")
+  })
+}
+
+test "build says what's wrong, and writes nothing" with scenarios {
+  with_master(() => {
+    write_file("bad.txt", "title T\nport \u{1b}:a")
+    expect run_command("build bad.txt -o bad.lab")
+      == refusal("bad.txt:2: there's no device \u{fffd}")
+    expect run_command("build gone.txt -o bad.lab")
+      == CommandResult { exit_code: 2, stderr: "labmaker: gone.txt: no such file or folder\n" }
+    expect read_file_bytes("bad.lab") is none
+  })
+}
