@@ -21,6 +21,7 @@ pub type Unreadable =
   | no_pool
   | damaged_section(Tag)
   | trailing_bytes(Size)
+  | invalid_lab(Text)
 
 pub fn Unreadable.message(self) -> Text {
   match self {
@@ -33,6 +34,7 @@ pub fn Unreadable.message(self) -> Text {
     :no_pool => "it has no string pool"
     :damaged_section(tag) => "its section {tag} is damaged"
     :trailing_bytes(count) => "it has {count.with_noun("byte", "bytes")} after its end"
+    :invalid_lab(reason) => "its records don't fit together: {reason}"
   }
 }
 

@@ -2,11 +2,14 @@
 import cli
 import io
 import printf
+import ./lab_file { LabFile }
+import ./listing
 import ./source
 
 // Makes students' copies of a network lab, each with its own faults and none of the answers.
 type Command =
   | build(source: cli.File, Build)  // build a master file from a text source
+  | show(file: cli.File)            // print a master or a student's copy as text
 
 data Build {
   out: cli.File,  // the master file to write
@@ -38,6 +41,7 @@ fn main() -> u8 {
 fn run(command: Command) -> u8 {
   match command {
     :build(source_file, options) => build(source_file, options)
+    :show(file) => io.write_stdout(listing.of_file(read_lab(file)))
   }
 
   0
@@ -58,6 +62,12 @@ fn build(source_file: cli.File, options: Build) {
 
     copy master
   })
+}
+
+fn read_lab(file: cli.File) -> LabFile { parse_lab(file, io.read(file.path())) }
+
+fn parse_lab(file: cli.File, bytes: [u8]) -> LabFile {
+  lab_file.read(bytes) catch e { refuse("{file}: {e.message()}") }
 }
 
 fn refuse(message: Str) -> never { fail Refusal { message } }

@@ -40,3 +40,12 @@ test "build says what's wrong, and writes nothing" with scenarios {
     expect read_file_bytes("bad.lab") is none
   })
 }
+
+test "show prints a lab file, and refuses anything else" with scenarios {
+  with_master(() => {
+    shown = run_command("show master.lab")
+    expect shown.exit_code == 0 and shown.stdout.starts_with("title \"Branch office\"\n")
+    expect shown.stdout.contains("\nfault no-dns 2\n  unset pc2 dns\n")
+    expect run_command("show lab.txt") == refusal("lab.txt: it isn't a lab file")
+  })
+}

@@ -1,0 +1,14 @@
+// A master or a student's copy, read from its bytes and checked.
+import ./container { Unreadable }
+import ./lab { Lab }
+import ./pool
+import ./records { Record }
+
+pub data LabFile { records: List<Record>, lab: Lab }
+
+pub fn read(bytes: [u8]) -> LabFile {
+  sections = container.decode(bytes)
+  records = pool.from_sections(sections).records()
+  checked = lab.from_records(records) catch e { fail Unreadable.invalid_lab(e.message) }
+  LabFile { records, lab: checked }
+}

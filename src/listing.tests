@@ -1,0 +1,39 @@
+import ./lab_file
+import ./source
+
+const example: Str = embed "../examples/branch-office.txt"
+
+fn listed(text: Str) -> Text { of_file(lab_file.read(source.build(text))) }
+
+test "a fault's lines are listed below it" {
+  text = """
+    title "My lab"
+
+    device r router
+
+    fault f 1
+      set r k ""
+      avoid g
+
+    fault g 2
+      set r k "#2"
+      hint look
+
+    """
+
+  expect listed(text) == text
+}
+
+test "the listing builds the same lab" {
+  expect lab_file.read(source.build(listed(example))) == lab_file.read(source.build(example))
+}
+
+test "any text reads back, and none can control a terminal" (text: Text) {
+  expect lab_file.read(source.build("title {word(text)}")).lab.title == text
+  expect not word(text).char_list().any(char => char.is_unsafe_to_print())
+}
+
+test "characters that JSON leaves alone are escaped too" {
+  expect word("é\u{9b}\u{202e}") == `"é\u009b\u202e"`
+  expect escaped(0x10ff80) == `\udbff\udf80`
+}
