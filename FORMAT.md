@@ -37,3 +37,11 @@ records. A record is one number for each field, which is a string's place in the
 | `FAVD` | A forbidden pair | fault, fault | no |
 | `FHNT` | A hint for those who get a fault | fault, text | no |
 | `FANS` | A fault's worked answer | fault, text | no |
+
+## Unknown sections
+Another program may add a section with any other tag. It mustn't refer to the pool, because each
+student's copy gets a new one.
+
+Section `MARK` holds the instructor's decisions, and is never in a student's copy. Each is 37 bytes:
+a section's tag, the SHA-256 of its body, and 0 for undecided, 1 for safe or 2 for drop. A section
+is undecided unless a mark has both its tag and its hash.

@@ -1,5 +1,7 @@
 // Writes a lab file as the source that would build it.
+import codec
 import json
+import ./extras { Extra }
 import ./lab_file { LabFile }
 import ./records { Kind, Record }
 
@@ -24,7 +26,16 @@ pub fn of_file(file: LabFile) -> Text {
     previous = record.kind
   }
 
+  for extra in file.extras { text.add("\n" + section_line(extra)) }
+
   text
+}
+
+// A section is shown as text if it can be, so that the instructor can judge whether it's safe.
+fn section_line(extra: Extra) -> Text {
+  body = extra.section.body
+  contents = if body.utf8() is some(text) { "text {quoted(text)}" } else { "hex {codec.hex(body)}" }
+  "section {extra.section.tag} {extra.decision.name} {contents}\n"
 }
 
 fn line(kind: Kind, fields: [Text]) -> Text { "{kind.keyword} {fields.map(word).join(" ")}\n" }

@@ -5,7 +5,7 @@ const example: Str = embed "../examples/branch-office.txt"
 
 fn listed(text: Str) -> Text { of_file(lab_file.read(source.build(text))) }
 
-test "a fault's lines are listed below it" {
+test "a fault's lines are listed below it, and unknown sections last" {
   text = """
     title "My lab"
 
@@ -18,6 +18,10 @@ test "a fault's lines are listed below it" {
     fault g 2
       set r k "#2"
       hint look
+
+    section NOTE undecided text "two\\nlines"
+
+    section ICON safe hex ff00
 
     """
 

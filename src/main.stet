@@ -2,6 +2,8 @@
 import cli
 import io
 import printf
+import ./container
+import ./extras { Decision }
 import ./lab_file { LabFile }
 import ./listing
 import ./source
@@ -10,6 +12,8 @@ import ./source
 type Command =
   | build(source: cli.File, Build)  // build a master file from a text source
   | show(file: cli.File)            // print a master or a student's copy as text
+  // say whether students get an unknown section
+  | mark(master: cli.File, tag: Text, decision: Decision)
 
 data Build {
   out: cli.File,  // the master file to write
@@ -42,6 +46,7 @@ fn run(command: Command) -> u8 {
   match command {
     :build(source_file, options) => build(source_file, options)
     :show(file) => io.write_stdout(listing.of_file(read_lab(file)))
+    :mark(master, tag, decision) => mark(master, tag, decision)
   }
 
   0
@@ -64,9 +69,19 @@ fn build(source_file: cli.File, options: Build) {
   })
 }
 
-fn read_lab(file: cli.File) -> LabFile { parse_lab(file, io.read(file.path())) }
+fn mark(master: cli.File, tag: Str, decision: Decision) {
+  io.update(master.path(), existing => {
+    bytes = existing else fail io.error(master.path(), :missing)
+    marked = extras.with_mark(container.decode(bytes), tag, decision) catch e {
+      refuse("{master}: {e.message()}")
+    }
 
-fn parse_lab(file: cli.File, bytes: [u8]) -> LabFile {
+    container.encode(marked else refuse("{master} has no unknown section {tag}"))
+  })
+}
+
+fn read_lab(file: cli.File) -> LabFile {
+  bytes = io.read(file.path())
   lab_file.read(bytes) catch e { refuse("{file}: {e.message()}") }
 }
 

@@ -1,5 +1,8 @@
 // These tests run the real main on a simulated machine.
-import server/scenarios { CommandResult, read_file, read_file_bytes, run_command, write_file }
+import server/scenarios {
+  CommandResult, check_all_or_nothing, check_concurrent, read_file, read_file_bytes, run_command,
+  write_file,
+}
 
 const example: Str = embed "../examples/branch-office.txt"
 
@@ -47,5 +50,45 @@ test "show prints a lab file, and refuses anything else" with scenarios {
     expect shown.exit_code == 0 and shown.stdout.starts_with("title \"Branch office\"\n")
     expect shown.stdout.contains("\nfault no-dns 2\n  unset pc2 dns\n")
     expect run_command("show lab.txt") == refusal("lab.txt: it isn't a lab file")
+  })
+}
+
+// Adds a section to the master, or changes one, as another program would.
+fn put_section(tag: container.Tag, body: Str) {
+  sections = container.decode(read_file_bytes("master.lab") else panic("there's no master"))
+  others = sections.filter(section => section.tag != tag)
+  write_file(
+    "master.lab",
+    container.encode(others + [container.Section { tag, body: copy body.bytes }]),
+  )
+}
+
+test "mark records a decision in the master" with scenarios {
+  with_master(() => {
+    put_section("NOTE", "hello")
+    expect run_command("show master.lab").stdout.ends_with("NOTE undecided text \"hello\"\n")
+    expect run_command("mark master.lab NOTE safe") == CommandResult {}
+    expect run_command("show master.lab").stdout.ends_with("NOTE safe text \"hello\"\n")
+    expect run_command("mark master.lab ANSW safe")
+      == refusal("master.lab has no unknown section ANSW")
+    expect run_command("mark lab.txt NOTE safe") == refusal("lab.txt: it isn't a lab file")
+    expect run_command("mark gone.lab NOTE safe").exit_code == 2
+  })
+}
+
+test "a mark isn't lost to another command at the same time" with scenarios {
+  other = each("mark master.lab ICON drop", "build lab.txt -o master.lab --replace")
+  with_master(() => {
+    put_section("NOTE", "hello")
+    put_section("ICON", "picture")
+    check_concurrent("mark master.lab NOTE safe", other, reads: ["show master.lab"])
+  })
+}
+
+test "a crash leaves the old master or the new one" with scenarios {
+  command = each("mark master.lab NOTE safe", "build lab.txt -o master.lab --replace")
+  with_master(() => {
+    put_section("NOTE", "hello")
+    check_all_or_nothing(command, reads: ["show master.lab"])
   })
 }

@@ -1,8 +1,10 @@
 // A lab as text, with a record on each line. The lines that belong to a fault are indented below
 // it.
+import codec
 import json
 import scan
-import ./container
+import ./container { Section }
+import ./extras { Decision, Extra }
 import ./lab
 import ./pool
 import ./records { Kind, Mistake, Record }
@@ -23,13 +25,16 @@ pub fn build(text: Str) -> List<u8> {
     fail InvalidSource { line: e.at.map(at => parser.line_numbers[at]), message: e.message }
   }
 
-  container.encode(pool.pack(parser.records).sections())
+  var sections = pool.pack(parser.records).sections() + parser.extras.map(extra => extra.section)
+  if not parser.extras.is_empty() { sections.push(extras.marks_section(parser.extras)) }
+  container.encode(sections)
 }
 
 type Parser {
   records: List<Record> = [],
   line_numbers: List<Int> = [],  // one for each record
-  open_fault: Text? = none,      // the fault that an indented line would belong to
+  extras: List<Extra> = [],
+  open_fault: Text? = none,  // the fault that an indented line would belong to
 }
 
 const blank = ascii_set(" \t")
@@ -39,6 +44,11 @@ fn Parser.add_line(edit self, line: Str, number: Int) {
   keyword = words.first() else return
 
   is_indented = blank.has(line[0])
+  if keyword == "section" {
+    if is_indented { fail Mistake { message: "section can't be indented" } }
+    return @add_section(words[1..])
+  }
+
   kind = kind_of_line(keyword, is_indented)
   var fields = copy words[1..]
   if is_indented {
@@ -56,6 +66,31 @@ fn Parser.add_line(edit self, line: Str, number: Int) {
 
   @records.push(Record { kind, fields })
   @line_numbers.push(number)
+}
+
+fn Parser.add_section(edit self, operands: [Text]) {
+  extra = parse_section(operands)
+    else fail Mistake { message: "expected section TAG undecided|safe|drop text|hex CONTENTS" }
+
+  tag = extra.section.tag
+  if extras.is_known(tag) or @extras.any(other => other.section.tag == tag) {
+    fail Mistake { message: "the tag {tag} is taken" }
+  }
+
+  @extras.push(extra)
+  @open_fault = none
+}
+
+fn parse_section(operands: [Text]) -> Extra? {
+  [tag, decision, encoding, contents] = operands else return none
+  body = match encoding {
+    "text" => copy contents.bytes
+    "hex" => try codec.from_hex(contents)
+    else => return none
+  }
+
+  section = Section { tag: try container.parse_tag(tag), body }
+  Extra { section, decision: try Decision.from_name(decision) }
 }
 
 fn kind_of_line(keyword: Str, is_indented: Bool) -> Kind {

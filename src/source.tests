@@ -46,3 +46,17 @@ test "a mistake is reported with its line" {
   expect mistake_in(each(`title a"b"`, `title "a"b`)) == "1: quotes have to go around a whole word"
   expect mistake_in(`title "C:\labs"`).starts_with(`1: in quotes, write \\ for a backslash`)
 }
+
+test "a section needs a free tag, a decision and contents" {
+  expect mistake_in("section {each("ANSW", "STRS", "MARK")} safe hex 00").ends_with("is taken")
+  expect mistake_in("section ICON safe hex 00\nsection ICON drop hex 01")
+    == "2: the tag ICON is taken"
+  operands = each(
+    "ICON safe hex",
+    "ICONS safe hex 00",
+    "ICON ok hex 00",
+    "ICON safe hex 0",
+    "ICON safe raw 00",
+  )
+  expect mistake_in("section {operands}").starts_with("1: expected section TAG")
+}
