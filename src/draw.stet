@@ -38,7 +38,7 @@ fn can_combine(a: Fault, b: Fault) -> Bool {
 }
 
 // The faults to draw from.
-pub type Deck { pub readonly faults: List<Fault>, search: Search }
+pub type Deck { faults: List<Fault>, candidates: List<Candidate>, search: Search }
 
 pub fn Deck.new(take faults: List<Fault>) -> Deck {
   var candidates = faults.map(fault => Candidate { points: fault.points, rivals: BitSet.new() })
@@ -51,7 +51,7 @@ pub fn Deck.new(take faults: List<Fault>) -> Deck {
     }
   }
 
-  Deck { faults, search: Search.new(candidates) }
+  Deck { faults, search: Search.new(candidates), candidates }
 }
 
 // Returns none if no allowed faults add up to `points`. Otherwise any that do may be drawn.
@@ -65,6 +65,7 @@ pub fn Deck.draw(edit self, points: Size, seed: Str, student: Str) -> Draw? {
   rng.shuffle(edit order)
 
   var chosen = List<Fault>(), left = points, open = BitSet.of(order)
+  if not @search.can_make(open, points) { return none }
   for at in order {
     invariant chosen.sum(fault => fault.points) + left == points and is_allowed(chosen)
 
@@ -72,7 +73,8 @@ pub fn Deck.draw(edit self, points: Size, seed: Str, student: Str) -> Draw? {
     open.remove(at)
     if fault.points > left or not chosen.all(other => can_combine(fault, other)) { continue }
 
-    still_open = @search.after_choosing(at, open)
+    var still_open = copy open
+    still_open.remove_all(@candidates[at].rivals)
     if @search.can_make(still_open, left - fault.points) {
       chosen.push(fault)
       left -= fault.points
@@ -80,7 +82,8 @@ pub fn Deck.draw(edit self, points: Size, seed: Str, student: Str) -> Draw? {
     }
   }
 
-  if left == 0 { Draw { points, faults: chosen } } else { none }
+  if left != 0 { panic("the search said that the points could be made") }
+  Draw { points, faults: chosen }
 }
 
 // A student's numbers come from their own name, so the rest of the roster makes no difference.

@@ -74,3 +74,23 @@ test "a seed and a name always draw the same faults" {
   expect drawn_names(edit deck, 6, "spring", "bo") == "1 8 9"
   expect drawn_names(edit deck, 6, "autumn", "ann") == "11 18 19"
 }
+
+// A plain search would try each of the exponentially many choices in the next three tests.
+test "an odd total of even faults is refused quickly" {
+  var deck = Deck.new(List.filled_by(200, n => fault("{n}", 2)))
+  expect deck.draw(101, "seed", "ann") is none
+  expect deck.draw(Size.largest(), "seed", "ann") is none
+}
+
+test "the top difficulty is found among many alternatives for each setting" {
+  var deck = Deck.new(List.filled_by(200, n => fault("{n}", 1 + n / 50, key: "key {n % 50}")))
+  expect deck.draw(200, "seed", "ann") is not none
+  expect deck.draw(201, "seed", "ann") is none
+}
+
+test "the top difficulty is found among rings of forbidden pairs" {
+  // There are 20 rings of five, and each can give two.
+  var deck = Deck.new(List.filled_by(100, n => fault("{n}", 1, ["{(n + 20) % 100}"])))
+  expect deck.draw(40, "seed", "ann") is not none
+  expect deck.draw(41, "seed", "ann") is none
+}
