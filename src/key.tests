@@ -1,0 +1,54 @@
+import ./draw { Deck }
+import ./lab_file
+import ./source
+
+const master = """
+  title T
+  device r router
+  port r:a
+  port r:b
+  port r:c
+  cable r:a r:b
+  setting r mtu 1500
+  setting r speed 100
+  answer "For all"
+  fault mess 3
+    set r mtu 9
+    set r acl "deny all"
+    unset r speed
+    unplug r:a r:b
+    plug r:a r:c
+    answer "Undo it"
+  fault other 1
+    set r mtu 8
+    answer "Not drawn"
+  """
+
+// These are the published digests of "" and "abc".
+const empty_digest = "e3b0c44298fc1c149afbf4c8996fb92427ae41e4649b934ca495991b7852b855"
+const abc_digest = "ba7816bf8f01cfea414140de5dae2223b00361a396177a9cb410ff61f20015ad"
+
+test "the key gives each change, what's right, and the answers to what was drawn" {
+  lab = lab_file.read(source.build(master)).lab
+  var deck = Deck.new(lab.faults.values())
+  draw = deck.draw(3, "week 1", "ann") else panic("there's no such draw")
+
+  expect heading(lab, "", "week 1", 3) + entry(lab, "ann.lab", "abc", draw) == """
+    Key to "T". Keep it from students.
+    Master's SHA-256: {empty_digest}
+    Seed: "week 1"
+    Points: 3
+    Answer: "For all"
+
+    ann.lab
+      SHA-256: {abc_digest}
+      Fault mess, 3 points
+        Setting r mtu is 9, and should be 1500
+        Setting r acl is "deny all", and should be unset
+        Setting r speed is unset, and should be 100
+        The cable from r:a to r:b is missing
+        The cable from r:a to r:c shouldn't be there
+        Answer: "Undo it"
+
+    """
+}

@@ -1,0 +1,42 @@
+// The class list, which has a student's name on each line.
+import unicode
+
+pub data InvalidRoster { line: Int, message: Text }
+
+pub fn file_name(student: Str) -> Text { "{student}.lab" }
+
+// Blank lines, and those that begin with #, are skipped.
+pub fn parse(text: Str) -> List<Text> {
+  var students = List<Text>(), keys = Set<Text>()
+  for at, line in text.trim_prefix("\u{feff}").lines() {
+    name = unicode.trim(line)
+    if name.is_empty() or name.starts_with("#") { continue }
+    if not can_name_a_file(name) {
+      message = "a name can't begin with a dot, or have a slash or a control character"
+      fail InvalidRoster { line: at + 1, message }
+    }
+
+    // Some disks would take Ann.lab and ann.lab for one file.
+    if not keys.add(unicode.name_key(name)) {
+      fail InvalidRoster { line: at + 1, message: "{name} is listed twice" }
+    }
+
+    students.push(name)
+  }
+
+  students
+}
+
+fn can_name_a_file(name: Str) -> Bool {
+  not name.starts_with(".")
+    and not name.char_list().any(char => char is '/' | '\\' or char.is_unsafe_to_print())
+}
+
+test "names are trimmed, and comments and blank lines are skipped" {
+  expect parse("\u{feff}Ann Lee \r\n\n  # late\n Zoë\n") == ["Ann Lee", "Zoë"]
+}
+
+test "a name has to be different from the others, and to stay in the folder" {
+  expect parse("ann\n\nANN") fails InvalidRoster { line: 3, message: "ANN is listed twice" }
+  expect parse(each("../ann", "a/b", "a\\b", ".ann", "a\tb")) fails InvalidRoster { line: 1, .. }
+}
