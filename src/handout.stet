@@ -12,6 +12,10 @@ import ./records { Record }
 // The instructor hasn't decided about these unknown sections.
 pub data Blocked { tags: List<Tag> }
 
+pub fn Blocked.message(self) -> Text {
+  "export is blocked until each unknown section is marked safe or drop: {@tags.join(", ")}"
+}
+
 pub fn student_file(master: LabFile, draw: Draw) -> List<u8> {
   claim fails == master.extras.any(extra => extra.decision is :undecided)
 

@@ -1,27 +1,44 @@
 // The command line, and all of the reading and writing of files.
 import cli
+import error
+import file_trees
 import io
 import printf
+import system
 import ./container
+import ./draw { Deck, Draw }
 import ./extras { Decision }
+import ./handout
+import ./key
 import ./lab_file { LabFile }
 import ./listing
+import ./roster
 import ./source
 
 // Makes students' copies of a network lab, each with its own faults and none of the answers.
 type Command =
   | build(source: cli.File, Build)  // build a master file from a text source
   | show(file: cli.File)            // print a master or a student's copy as text
-  // say whether students get an unknown section
+  // mark an unknown section safe, drop or undecided
   | mark(master: cli.File, tag: Text, decision: Decision)
+  | export(master: cli.File, Export)  // write a file for each student, and a key
 
 data Build {
   out: cli.File,  // the master file to write
   replace: Bool,  // replace it if it exists
 }
 
+data Export {
+  roster: cli.File,  // a student's name on each line
+  seed: Text,        // any text, which decides who gets which faults
+  points: Size,      // the difficulty, which each student's faults add up to
+  out: cli.File,     // a new folder for the students' files
+  key: cli.File,     // a new file for the key, outside that folder
+}
+
 Command is cli.Cli
 Build is cli.Cli { out as "-o --out MASTER" }
+Export is cli.Cli { out as "-o --out FOLDER" }
 
 // The command won't do what was asked, for this reason.
 data Refusal { message: Text }
@@ -30,14 +47,10 @@ fn main() -> u8 {
   command = cli.read<Command>("labmaker") catch e { return cli.report(e) }
   run(command) catch e {
     match e {
-      Refusal(refusal) => {
-        tell(refusal.message)
-        1
-      }
-      io.Error(failure) => {
-        tell(failure.unquoted())
-        2
-      }
+      Refusal(refusal) => report(1, refusal.message)
+      handout.Blocked(blocked) => report(1, blocked.message())
+      io.Error(failure) => report(2, "{failure}")
+      error.Error(failure) => report(2, "{failure.detail()}")
     }
   }
 }
@@ -45,8 +58,9 @@ fn main() -> u8 {
 fn run(command: Command) -> u8 {
   match command {
     :build(source_file, options) => build(source_file, options)
-    :show(file) => io.write_stdout(listing.of_file(read_lab(file)))
+    :show(file) => show(file)
     :mark(master, tag, decision) => mark(master, tag, decision)
+    :export(master, options) => export(master, options)
   }
 
   0
@@ -69,6 +83,10 @@ fn build(source_file: cli.File, options: Build) {
   })
 }
 
+fn show(file: cli.File) {
+  io.write_stdout(listing.of_file(parse_lab(file, io.read(file.path()))))
+}
+
 fn mark(master: cli.File, tag: Str, decision: Decision) {
   io.update(master.path(), existing => {
     bytes = existing else fail io.error(master.path(), :missing)
@@ -80,12 +98,82 @@ fn mark(master: cli.File, tag: Str, decision: Decision) {
   })
 }
 
-fn read_lab(file: cli.File) -> LabFile {
-  bytes = io.read(file.path())
+fn export(master_file: cli.File, options: Export) {
+  master_bytes = io.read(master_file.path())
+  master = parse_lab(master_file, master_bytes)
+  _ = handout.safe_sections(master.extras)  // If it's blocked, say so before any other work.
+  draws = draw_for_class(master, read_roster(options.roster), options)
+
+  out = options.out.path()
+  if io.is_within(options.key.path(), out) { refuse("the key can't go in the students' folder") }
+
+  // The folder appears whole or not at all, and only once the key has been saved.
+  file_trees.save_tree_with(out, folder_options, folder => {
+    // From here on, other exports to this folder are kept out. One may have just finished, though,
+    // and then this one mustn't leave a key to files that nobody has.
+    if io.exists(out) { fail io.error(out, :exists) }
+
+    var key_text = key.heading(master.lab, master_bytes, options.seed, options.points)
+    for student, draw in draws {
+      name = roster.file_name(student)
+      file = handout.student_file(master, draw)
+      folder.add_file(name, add => add(file))
+      key_text.add(key.entry(master.lab, name, file, draw))
+    }
+
+    save_key(options.key, key_text)
+  })
+
+  Console.print("Wrote {draws.size.with_noun("student file", "student files")} and the key.")
+}
+
+const folder_options = system.TreeOptions {
+  max_total_bytes: Size.largest(),
+  max_entries: Size.largest(),
+  mode: 0o666,
+}
+
+fn read_roster(file: cli.File) -> List<Text> {
+  text = io.read_text(file.path())
+  students = roster.parse(text) catch e { refuse("{file}:{e.line}: {e.message}") }
+  if students.is_empty() { refuse("{file} lists no students") }
+  students
+}
+
+fn draw_for_class(master: LabFile, students: [Text], options: Export) -> Map<Text, Draw> {
+  var deck = Deck.new(master.lab.faults.values()), draws = Map<Text, Draw>()
+  for student in students {
+    draws[student] = deck.draw(options.points, options.seed, student) else {
+      refuse(
+        "no allowed set of faults adds up to exactly {options.points.with_noun("point", "points")}"
+      )
+    }
+  }
+
+  draws
+}
+
+// The same key may be there already, from an export that was stopped before its folder appeared.
+fn save_key(file: cli.File, text: Str) {
+  io.update_private(file.path(), existing => {
+    if existing is some(bytes) and bytes != text.bytes {
+      refuse("{file} exists, and isn't this export's key")
+    }
+
+    copy text.bytes
+  })
+}
+
+fn parse_lab(file: cli.File, bytes: [u8]) -> LabFile {
   lab_file.read(bytes) catch e { refuse("{file}: {e.message()}") }
 }
 
 fn refuse(message: Str) -> never { fail Refusal { message } }
+
+fn report(exit_code: u8, message: Str) -> u8 {
+  tell(message)
+  exit_code
+}
 
 // Messages quote names from files, which mustn't be able to control the terminal.
 fn tell(message: Str) {

@@ -1,0 +1,4 @@
+# One student on each line.
+ann
+bo
+carla
