@@ -38,7 +38,7 @@ fn section_line(extra: Extra) -> Text {
   "section {extra.section.tag} {extra.decision.name} {contents}\n"
 }
 
-fn line(kind: Kind, fields: [Text]) -> Text { "{kind.keyword} {fields.map(word).join(" ")}\n" }
+pub fn line(kind: Kind, fields: [Text]) -> Text { "{kind.keyword} {fields.map(word).join(" ")}\n" }
 
 // Returns the text as one word of a source, in a form that's safe to show in a terminal.
 pub fn word(text: Str) -> Text {

@@ -1,0 +1,139 @@
+// Looks for leftovers in a copy. It accepts only what the master could give to a student, so a copy
+// of another lab, or of an older master, isn't called clean.
+import ./container { Section, Tag }
+import ./extras { Extra }
+import ./handout
+import ./lab_file { LabFile }
+import ./listing { quoted }
+import ./network { Network }
+import ./pool { Pooled }
+import ./records { Record }
+
+pub type Finding =
+  | unreadable(container.Unreadable)
+  | instructor_section(Tag)
+  | uncleared_section(Tag)
+  | answer_in_section(Tag)
+  | answer_text(Text)
+  | unused_text(Text)
+  | private_text(Text)
+  | stray_record(Record)
+  | too_many_records
+  | unusual_layout
+
+pub fn Finding.message(self) -> Text {
+  match self {
+    :unreadable(reason) => "can't be checked, because {reason.message()}"
+    :instructor_section(tag) => "section {tag} is only for the instructor"
+    :uncleared_section(tag) => "unknown section {tag} isn't one that the master marks safe"
+    :answer_in_section(tag) => "section {tag} is marked safe, but quotes a worked answer"
+    :answer_text(text) => "the pool has a worked answer: {quoted(text)}"
+    :unused_text(text) => "the pool has a string that no student's record uses: {quoted(text)}"
+    :private_text(text) => "the pool has a string that the master gives no student: {quoted(text)}"
+    :stray_record(record) =>
+      "a record doesn't belong in this copy: {listing.line(record.kind, record.fields).trim_end()}"
+    :too_many_records => "it has more records than the master"
+    :unusual_layout => "it isn't laid out as an export is, which may show what was changed"
+  }
+}
+
+// What a master allows, worked out once for any number of copies.
+pub type Auditor {
+  master: read LabFile,
+  public_texts: Set<Text>,  // those that some student could get
+  secret_answers: Set<Text>,
+}
+
+pub fn Auditor.new(master: LabFile) -> Auditor {
+  public_texts =
+    Set.of(master.records.filter_map(as_student_sees).flat_map(record => record.fields))
+  answers = master.lab.answers.map(answer => answer.text)
+  secret_answers =
+    Set.of(answers.filter(text => not text.is_empty() and not public_texts.has(text)))
+  Auditor { master, public_texts, secret_answers }
+}
+
+// Returns what one of the master's records becomes in a copy, or none if no copy has it.
+fn as_student_sees(record: Record) -> Record? {
+  fields = record.fields
+  match record.kind {
+    :title | :task | :device | :port | :setting | :hint => record
+    :cable => Record { kind: :cable, fields: fields.sorted() }
+    :fault_set => Record { kind: :setting, fields: copy fields[1..] }
+    :fault_plug => Record { kind: :cable, fields: fields[1..].sorted() }
+    :fault_hint => Record { kind: :hint, fields: copy fields[1..] }
+    :answer | :fault | :fault_unset | :fault_unplug | :fault_avoid | :fault_answer => none
+  }
+}
+
+// Returns nothing if the copy is clean.
+pub fn Auditor.findings(self, bytes: [u8]) -> List<Finding> {
+  @inspect(bytes) catch reason { [:unreadable(reason)] }
+}
+
+fn Auditor.inspect(self, bytes: [u8]) -> List<Finding> {
+  sections = container.decode(bytes)
+  pooled = pool.from_sections(sections)
+  found = sections.filter_map(section => @check_section(section)) + @check_strings(pooled)
+  if not found.is_empty() { return found }
+
+  // This keeps a small file from unpacking into a huge one, by using a long string many times.
+  if pooled.rows.size > @master.records.size { return [:too_many_records] }
+
+  student = lab_file.read(bytes)
+  allowed = @allowed_records(student.lab.network)
+  strays = student.records.filter(record => not allowed.has(record))
+  if not strays.is_empty() { return strays.map(record => Finding.stray_record(record)) }
+
+  // What's left to hide anything in is the order of things, and how numbers are spelled.
+  rewritten = handout.encode(student.lab, [], student.extras.map(extra => extra.section))
+  if rewritten == bytes { [] } else { [:unusual_layout] }
+}
+
+fn Auditor.check_section(self, section: Section) -> Finding? {
+  tag = section.tag
+  if tag == pool.pool_tag or records.kind_with_tag(tag)?.scope == :everyone { return none }
+  if extras.is_known(tag) { return :instructor_section(tag) }
+  if not @master.extras.has(Extra { section, decision: :safe }) { return :uncleared_section(tag) }
+  if @quotes_answer(section) { :answer_in_section(tag) } else { none }
+}
+
+pub fn Auditor.quotes_answer(self, section: Section) -> Bool {
+  @secret_answers.any(answer => section.body.contains(answer))
+}
+
+fn Auditor.check_strings(self, pooled: Pooled) -> List<Finding> {
+  var is_used = List.filled(pooled.strings.size, false)
+  for row in pooled.rows {
+    if row.kind.scope is not :everyone { continue }
+    for place in row.places { is_used[place] = true }
+  }
+
+  var found = List<Finding>()
+  for place, text in pooled.strings {
+    if @secret_answers.has(text) {
+      found.push(:answer_text(text))
+    } else if not is_used[place] {
+      found.push(:unused_text(text))
+    } else if not @public_texts.has(text) {
+      found.push(:private_text(text))
+    }
+  }
+
+  found
+}
+
+// A fault's records belong in a copy only if its network has that fault.
+fn Auditor.allowed_records(self, network: Network) -> Set<Record> {
+  planted = Set.of(@master.lab.faults.filter_map((name, fault) => {
+    if fault.changes.all(change => network.shows(change)) { name } else { none }
+  }))
+
+  Set.of(@master.records.filter_map(record => {
+    if record.kind.scope is :fault and not planted.has(record.fields[0]) {
+      none
+    } else {
+      as_student_sees(record)
+    }
+  }))
+}

@@ -1,0 +1,122 @@
+import crc
+import ./draw { Deck }
+import ./source
+
+const master_source = """
+  title T
+  device r router
+  setting r mtu 1500
+  setting r speed 100
+  hint shared
+  answer shared
+  answer SECRET
+  fault slow 1
+    set r speed 10
+    hint crawl
+  fault tiny 2
+    set r mtu 9
+    hint fragments
+  section ICON safe text picture
+  section NOTE drop text private
+  section HELP safe text "The SECRET is out"
+  """
+
+const slow_copy = "title T\ndevice r router\nsetting r mtu 1500\nsetting r speed 10\n"
+
+fn audited(bytes: [u8]) -> List<Finding> {
+  master = lab_file.read(source.build(master_source))
+  Auditor.new(master).findings(bytes)
+}
+
+fn audited_with(section: Section) -> List<Finding> {
+  audited(container.encode(container.decode(source.build(slow_copy)) + [section]))
+}
+
+fn audited_with_pooled(text: Str) -> List<Finding> {
+  var sections = container.decode(source.build(slow_copy))
+  sections[0].body.append(concat([[u8(text.size)], text]))
+  audited(container.encode(sections))
+}
+
+const example: Str = embed "../examples/branch-office.txt"
+
+fn example_copy(master: LabFile, points: Size, seed: Str) -> List<u8> {
+  var deck = Deck.new(master.lab.faults.values())
+  handout.student_file(master, deck.draw(points, seed, "ann") else panic("there's no such draw"))
+}
+
+test "every export of the example is clean" (seed: Text) {
+  master = lab_file.read(source.build(example))
+  for points in 0..=10 {
+    expect Auditor.new(master).findings(example_copy(master, points, seed)) == []
+  }
+}
+
+test "an answer that's also a hint isn't a leftover" {
+  expect audited(source.build(slow_copy + "hint shared\nhint crawl")) == []
+}
+
+test "the master itself isn't clean" {
+  found = audited(source.build(master_source))
+  for tag in ["ANSW", "FALT", "FSET", "FHNT", "MARK"] { expect found.has(:instructor_section(tag)) }
+  expect found.has(:answer_text("SECRET")) and found.has(:unused_text("slow"))
+}
+
+test "a string that's left in the pool is found" {
+  expect audited_with_pooled("SECRET") == [:answer_text("SECRET")]
+  expect audited_with_pooled("100") == [:unused_text("100")]
+}
+
+test "an answer or a fault's name is found inside a student's record" {
+  expect audited(source.build(slow_copy + "hint SECRET")) == [:answer_text("SECRET")]
+  expect audited(source.build(slow_copy + "hint slow")) == [:private_text("slow")]
+  expect audited(source.build(slow_copy + `hint "A SECRET"`)) == [:private_text("A SECRET")]
+}
+
+test "the right value in another record, or another fault's hint, is found" {
+  expect audited(source.build(slow_copy + "setting r router 100"))
+    == [:stray_record(Record { kind: :setting, fields: ["r", "router", "100"] })]
+  expect audited(source.build(slow_copy + "hint fragments"))
+    == [:stray_record(Record { kind: :hint, fields: ["fragments"] })]
+  expect audited(source.build(slow_copy + "hint crawl\n".repeat(20))) == [:too_many_records]
+}
+
+test "an unknown section has to be one that's marked safe, and to quote no answer" {
+  expect audited_with(Section { tag: "ICON", body: "picture".bytes }) == []
+  expect audited_with(Section { tag: "ICON", body: "changed".bytes })
+    == [:uncleared_section("ICON")]
+  expect audited_with(Section { tag: "NOTE", body: "private".bytes })
+    == [:uncleared_section("NOTE")]
+  expect audited_with(Section { tag: "HELP", body: "The SECRET is out".bytes })
+    == [:answer_in_section("HELP")]
+}
+
+test "an order that points at the fault is found" {
+  reordered = "title T\ndevice r router\nsetting r speed 100\nsetting r mtu 9"
+  expect audited(source.build(reordered)) == [:unusual_layout]
+}
+
+test "a copy that can't be read isn't clean" {
+  expect audited(concat([source.build(slow_copy), "SECRET"])) == [:unreadable(:trailing_bytes(6))]
+  expect audited("") == [:unreadable(:not_a_lab)]
+}
+
+// The checksum is mended, so that the damage reaches the code behind it.
+test "a damaged file can't crash the audit, or bring it a string from outside the master" (
+  is_master: Bool,
+  position: u16,
+  new_byte: u8,
+) {
+  master_bytes = source.build(example + "section ICON safe text picture")
+  master = lab_file.read(master_bytes)
+  var file = if is_master { master_bytes } else { example_copy(master, 10, "seed") }
+  file.truncate(file.size - 4)
+  file[Int(position) % file.size] = new_byte
+  file.put_le32(crc.crc32(0, file))
+
+  _ = listing.of_file(lab_file.read(file)) catch _ { "" }
+  if Auditor.new(master).findings(file).is_empty() {
+    strings = pool.from_sections(container.decode(file)).strings
+    expect not is_master and strings.all(text => example.contains(text))
+  }
+}
