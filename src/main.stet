@@ -5,6 +5,7 @@ import file_trees
 import io
 import printf
 import system
+import ./audit { Auditor }
 import ./container
 import ./draw { Deck, Draw }
 import ./extras { Decision }
@@ -22,6 +23,9 @@ type Command =
   // mark an unknown section safe, drop or undecided
   | mark(master: cli.File, tag: Text, decision: Decision)
   | export(master: cli.File, Export)  // write a file for each student, and a key
+  | audit(copies: Copies, Audit)      // look for leftovers in copies of a lab
+
+type Copies = List<cli.File> where it.size > 0
 
 data Build {
   out: cli.File,  // the master file to write
@@ -36,9 +40,14 @@ data Export {
   key: cli.File,     // a new file for the key, outside that folder
 }
 
+data Audit {
+  master: cli.File,  // the master that they were made from
+}
+
 Command is cli.Cli
 Build is cli.Cli { out as "-o --out MASTER" }
 Export is cli.Cli { out as "-o --out FOLDER" }
+Audit is cli.Cli
 
 // The command won't do what was asked, for this reason.
 data Refusal { message: Text }
@@ -61,6 +70,7 @@ fn run(command: Command) -> u8 {
     :show(file) => show(file)
     :mark(master, tag, decision) => mark(master, tag, decision)
     :export(master, options) => export(master, options)
+    :audit(copies, options) => return audit_copies(copies, options.master)
   }
 
   0
@@ -83,9 +93,7 @@ fn build(source_file: cli.File, options: Build) {
   })
 }
 
-fn show(file: cli.File) {
-  io.write_stdout(listing.of_file(parse_lab(file, io.read(file.path()))))
-}
+fn show(file: cli.File) { io.write_stdout(listing.of_file(read_lab(file))) }
 
 fn mark(master: cli.File, tag: Str, decision: Decision) {
   io.update(master.path(), existing => {
@@ -101,7 +109,7 @@ fn mark(master: cli.File, tag: Str, decision: Decision) {
 fn export(master_file: cli.File, options: Export) {
   master_bytes = io.read(master_file.path())
   master = parse_lab(master_file, master_bytes)
-  _ = handout.safe_sections(master.extras)  // If it's blocked, say so before any other work.
+  warn_of_quoted_answers(master, handout.safe_sections(master.extras))
   draws = draw_for_class(master, read_roster(options.roster), options)
 
   out = options.out.path()
@@ -125,6 +133,17 @@ fn export(master_file: cli.File, options: Export) {
   })
 
   Console.print("Wrote {draws.size.with_noun("student file", "student files")} and the key.")
+}
+
+// It's only a warning, since a mark is the instructor's decision, and a short answer can turn up in
+// a large section by chance.
+fn warn_of_quoted_answers(master: LabFile, safe: [container.Section]) {
+  auditor = Auditor.new(master)
+  for section in safe {
+    if auditor.quotes_answer(section) {
+      tell("warning: {audit.Finding.answer_in_section(section.tag).message()}")
+    }
+  }
 }
 
 const folder_options = system.TreeOptions {
@@ -163,6 +182,30 @@ fn save_key(file: cli.File, text: Str) {
     copy text.bytes
   })
 }
+
+// Goes on past a copy that can't be opened, and returns the exit code.
+fn audit_copies(copies: [cli.File], master_file: cli.File) -> u8 {
+  master = read_lab(master_file)
+  auditor = Auditor.new(master)
+  var exit_code: u8 = 0
+  for file in copies {
+    bytes = io.read(file.path()) catch e {
+      exit_code = report(2, "{e}")
+      continue
+    }
+
+    findings = auditor.findings(bytes)
+    name = printf.replace_control_chars(file.text())
+    if findings.is_empty() { Console.print("{name}: clean") } else { exit_code = max(exit_code, 1) }
+    for finding in findings {
+      Console.print("{name}: {printf.replace_control_chars(finding.message())}")
+    }
+  }
+
+  exit_code
+}
+
+fn read_lab(file: cli.File) -> LabFile { parse_lab(file, io.read(file.path())) }
 
 fn parse_lab(file: cli.File, bytes: [u8]) -> LabFile {
   lab_file.read(bytes) catch e { refuse("{file}: {e.message()}") }

@@ -205,3 +205,39 @@ test "two exports at once don't mix their files or their keys" with scenarios {
   other = each(export_command(key_file: "key2", points: 10), export_command("out2", points: 10))
   with_master(() => check_concurrent(export_command(), other, busy: ["busy"]))
 }
+
+test "audit reports on every copy, and its exit code is the worst of them" with scenarios {
+  with_master(() => {
+    expect run_command(export_command()).exit_code == 0
+    expect run_command("audit out/ann.lab out/bo.lab --master master.lab")
+      == CommandResult { stdout: "out/ann.lab: clean\nout/bo.lab: clean\n" }
+
+    write_file("padded", concat([contents("out/ann.lab"), "!"]))
+    padded = "padded: can't be checked, because it has 1 byte after its end\n"
+    expect run_command("audit padded out/bo.lab --master master.lab")
+      == CommandResult { exit_code: 1, stdout: padded + "out/bo.lab: clean\n" }
+    expect run_command("audit gone padded --master master.lab") == CommandResult {
+      exit_code: 2,
+      stdout: padded,
+      stderr: "labmaker: \"gone\": no such file or folder\n",
+    }
+
+    itself = run_command("audit master.lab --master master.lab")
+    expect itself.exit_code == 1
+      and itself.stdout.contains("section ANSW is only for the instructor")
+    expect itself.stdout.contains(`the pool has a worked answer: "pc2 has no name server.`)
+  })
+}
+
+test "a safe section that quotes an answer is exported with a warning, and fails the audit"
+    with scenarios {
+  finding = "section HELP is marked safe, but quotes a worked answer\n"
+  with_master(() => {
+    put_section("HELP", "Psst. pc2 has no name server. Set it to 10.0.2.10.")
+    expect run_command("mark master.lab HELP safe") == CommandResult {}
+    exported = run_command(export_command())
+    expect exported.exit_code == 0 and exported.stderr == "labmaker: warning: {finding}"
+    expect run_command("audit out/bo.lab --master master.lab")
+      == CommandResult { exit_code: 1, stdout: "out/bo.lab: {finding}" }
+  })
+}
