@@ -1,0 +1,26 @@
+#!/bin/sh
+# Checks with the built program, $PROGRAM, that only the instructor can read the files with answers,
+# and that a link can't put the key among the students' files.
+set -e
+umask 022
+
+printf 'title T\nanswer A\nsection ICON undecided hex 00\n' > source
+echo ann > roster
+"$PROGRAM" build source --out master
+"$PROGRAM" mark master ICON safe
+
+ln -s . here
+code=0
+"$PROGRAM" export master --roster roster --seed 1 --points 0 --out class --key here/class/key \
+  2> error || code=$?
+test "$code" = 1
+grep -q "the key can't go in the students' folder" error
+test ! -e class
+
+"$PROGRAM" export master --roster roster --seed 1 --points 0 --out class --key key
+
+mode() { ls -ld "$1" | cut -c 1-10; }
+test "$(mode master)" = -rw-------
+test "$(mode key)" = -rw-------
+test "$(mode class/ann.lab)" = -rw-r--r--
+test "$(ls -A class)" = ann.lab
