@@ -18,6 +18,9 @@ pub fn Blocked.message(self) -> Text {
 
 pub fn student_file(master: LabFile, draw: Draw) -> List<u8> {
   claim fails == master.extras.any(extra => extra.decision is :undecided)
+  claim if succeeds {
+    result == encode(master.lab, draw.faults, safe_sections(master.extras))
+  }
 
   encode(master.lab, draw.faults, safe_sections(master.extras))
 }
@@ -58,6 +61,9 @@ pub fn safe_sections(extras: [Extra]) -> List<Section> {
 }
 
 pub fn encode(lab: Lab, planted: [Fault], safe: [Section]) -> List<u8> {
+  // The file holds nothing else, so the claims on `contents` and `safe_sections` cover all of it.
+  claim result == container.encode(contents(lab, planted).sections() + safe)
+
   container.encode(contents(lab, planted).sections() + safe)
 }
 
