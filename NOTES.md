@@ -18,3 +18,22 @@
 5. The same master, seed, points and student always give the same file.
 6. Students' files never exist without a key that matches them, and the key is never among them.
 7. An audit never calls a copy clean if it has a leftover.
+
+## Other rules
+- Two faults that change the same setting or port are never drawn together, even with no `avoid`,
+  because one could hide the other.
+- A fault is worth 1 to 65,535 points. It needs a change, and each change has to alter the network.
+- Any allowed set of faults can be drawn, but they aren't all equally likely.
+- `--points 0` gives students the working network, with no faults and no answers.
+- A string that an answer shares with something that the student gets, such as a hint, stays.
+- A student's cables and settings are sorted. Their faults' hints follow the general ones.
+- `drop` leaves a section out of students' files, and keeps it in the master.
+- An export never replaces a folder or a different key. One that's stopped can leave its key with no
+  folder, and running it again finishes the job.
+- Only their owner can read the master that `build` writes, and the key.
+- In a roster, blank lines and those that begin with `#` are skipped. A name can't begin with a dot,
+  have a slash, a backslash or a control character, or differ from another only in case.
+- An audit accepts only what this master could give a student, laid out as an export is. So it also
+  reports a copy that's damaged, is from another master, or has values that a student typed in. It
+  doesn't check a copy's points, and it can't recognize an answer that's reworded or compressed
+  inside a safe section.
