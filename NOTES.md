@@ -30,6 +30,9 @@
 - `drop` leaves a section out of students' files, and keeps it in the master.
 - An export never replaces a folder or a different key. One that's stopped can leave its key with no
   folder, and running it again finishes the job.
+- An export refuses a key whose folder, or one above it, has a student's file from any export. That's
+  a `.lab` file, other than the master, with no section that's only for the instructor. A higher
+  folder doesn't count if the master is inside it too.
 - Only their owner can read the master that `build` writes, and the key.
 - In a roster, blank lines and those that begin with `#` are skipped. A name can't begin with a dot,
   have a slash, a backslash or a control character, or differ from another only in case.

@@ -92,8 +92,8 @@ fn Auditor.inspect(self, bytes: [u8]) -> List<Finding> {
 
 fn Auditor.check_section(self, section: Section) -> Finding? {
   tag = section.tag
-  if tag == pool.pool_tag or records.kind_with_tag(tag)?.scope == :everyone { return none }
-  if extras.is_known(tag) { return :instructor_section(tag) }
+  if extras.is_instructors(tag) { return :instructor_section(tag) }
+  if extras.is_known(tag) { return none }
   if not @master.extras.has(Extra { section, decision: :safe }) { return :uncleared_section(tag) }
   if @quotes_answer(section) { :answer_in_section(tag) } else { none }
 }

@@ -27,6 +27,10 @@ pub fn is_known(tag: Str) -> Bool {
   tag == pool.pool_tag or tag == marks_tag or records.kind_with_tag(tag) is not none
 }
 
+pub fn is_instructors(tag: Str) -> Bool {
+  tag == marks_tag or (records.kind_with_tag(tag) is some(kind) and kind.scope is not :everyone)
+}
+
 // Returns every unknown section of a file.
 pub fn from_sections(sections: [Section]) -> List<Extra> {
   claim if succeeds {

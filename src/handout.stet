@@ -39,6 +39,12 @@ pub proof fn answers_leave_no_trace(master: LabFile, other: LabFile, draw: Draw)
   claim student_file(master, draw) == student_file(other, draw)
 }
 
+// Returns true for a lab file, from any master, that has none of the instructor's sections.
+pub fn looks_like_student_file(bytes: [u8]) -> Bool {
+  sections = container.decode(bytes) catch _ { return false }
+  not sections.any(section => extras.is_instructors(section.tag))
+}
+
 // Returns the unknown sections that students get.
 pub fn safe_sections(extras: [Extra]) -> List<Section> {
   claim fails == extras.any(extra => extra.decision is :undecided)

@@ -1,6 +1,7 @@
 // The command line, and all of the reading and writing of files.
 import cli
 import error
+import file_details
 import file_trees
 import io
 import printf
@@ -114,6 +115,9 @@ fn export(master_file: cli.File, options: Export) {
 
   out = options.out.path()
   if io.is_within(options.key.path(), out) { refuse("the key can't go in the students' folder") }
+  if student_file_near(options.key.path(), master_file.path()) is some(found) {
+    refuse("the key can't go in a folder that has students' files, such as {found}")
+  }
 
   // The folder appears whole or not at all, and only once the key has been saved.
   file_trees.save_tree_with(out, folder_options, folder => {
@@ -133,6 +137,43 @@ fn export(master_file: cli.File, options: Export) {
   })
 
   Console.print("Wrote {draws.size.with_noun("student file", "student files")} and the key.")
+}
+
+// Returns a student's file that's in the key's folder, or in one above it. The search ends below a
+// folder that the master is in too, since that one is the instructor's own.
+//
+// It fails if the key's folder is missing, because another export could be about to make it.
+fn student_file_near(key_file: Path, master: Path) -> Text? {
+  var folder: Path = file_details.resolve_link(key_file).parent() else "."
+  loop {
+    if student_file_in(folder, master) is some(name) { return "{io.real_path(folder)}/{name}" }
+    above: Path = "{folder}/.."
+
+    // A master that comes through a pipe is in no folder.
+    has_master = io.is_within(master, above) catch io.Error { reason: :denied, .. } { false }
+    if has_master or io.is_same_file(above, folder) { return none }
+    folder = above
+  }
+}
+
+// What the instructor isn't allowed to read didn't come from one of their exports.
+fn student_file_in(folder: Path, master: Path) -> Text? {
+  names = io.list_names(folder) catch io.Error { reason: :denied, .. } { return none }
+  for name in names {
+    file: Path = "{folder}/{name}"
+    if not name.ends_with(roster.extension) { continue }
+    is_students = holds_student_file(file, master) catch io.Error { reason: :denied, .. } { false }
+    if is_students { return name }
+  }
+
+  none
+}
+
+// A master with no faults and no answers looks like a student's file.
+fn holds_student_file(file: Path, master: Path) -> Bool {
+  io.stat(file)?.kind == :file
+    and not io.is_same_file(file, master)
+    and handout.looks_like_student_file(io.read(file))
 }
 
 // It's only a warning, since a mark is the instructor's decision, and a short answer can turn up in

@@ -192,6 +192,40 @@ test "an earlier export is never replaced" with scenarios {
   })
 }
 
+test "the key can't go among an earlier export's files" with scenarios {
+  key_file = each("out/key", "out/keys/late", "out/keys/../key")
+  with_master(() => {
+    expect run_command(export_command()).exit_code == 0
+    write_file("out/keys/note", "")
+    refused = run_command(export_command("late", key_file))
+    expect refused.exit_code == 1
+      and refused.stderr.starts_with("labmaker: the key can't go in a folder that has students'")
+      and refused.stderr.ends_with("/out/ann.lab\n")
+    expect read_file(key_file) is none and read_file_bytes("late/ann.lab") is none
+  })
+}
+
+test "the key can go beside masters, and below the master's folder whatever that holds"
+    with scenarios {
+  with_master(() => {
+    write_file("other.lab", contents("master.lab"))
+    write_file("notes.lab", "not a lab file")
+    write_file("master.lab", source.build("title Plain"))
+    expect run_command(export_command(points: 0)).exit_code == 0
+
+    write_file("handed-in.lab", contents("out/ann.lab"))
+    write_file("keys/note", "")
+    expect run_command(export_command("late", "keys/late", points: 0)).exit_code == 0
+    expect run_command(export_command("later", "key2", points: 0)).exit_code == 1
+  })
+}
+
+test "the key can't go in a folder that another export is making" with scenarios {
+  commands = [export_command("late", "out/key"), export_command()]
+  first = each(0, 1)
+  with_master(() => check_concurrent(commands[first], commands[1 - first]))
+}
+
 // The key is compared too, once the work is finished. A folder that had appeared without its key
 // would fail this, since a second run couldn't finish it.
 test "after a crash there are all of the students' files and their key, or no files"

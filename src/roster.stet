@@ -3,7 +3,9 @@ import unicode
 
 pub data InvalidRoster { line: Int, message: Text }
 
-pub fn file_name(student: Str) -> Text { "{student}.lab" }
+pub const extension = ".lab"
+
+pub fn file_name(student: Str) -> Text { "{student}{extension}" }
 
 // Blank lines, and those that begin with #, are skipped.
 pub fn parse(text: Str) -> List<Text> {

@@ -19,6 +19,30 @@ test ! -e class
 
 "$PROGRAM" export master --roster roster --seed 1 --points 0 --out class --key key
 
+# Nor can a later export put its key among them, from whichever folder it's run.
+refused() {
+  code=0
+  "$PROGRAM" export "$top/master" --roster "$top/roster" --seed 1 --points 0 --out "$top/late" \
+    --key "$1" 2> "$top/error" || code=$?
+  test "$code" = 1
+  grep -q "the key can't go in a folder that has students' files" "$top/error"
+  test ! -e "$top/late"
+}
+
+top=$PWD
+mkdir class/keys
+ln -s class/key.txt file-link
+ln -s class/keys folder-link
+for key in class/key.txt "$top/class/keys/key.txt" file-link folder-link/key.txt; do
+  refused "$key"
+done
+(cd class/keys && refused key.txt)
+rmdir class/keys
+
+# The search for students' files ends even if the master is in no folder.
+cat master | "$PROGRAM" export /dev/fd/3 --roster roster --seed 1 --points 0 --out piped \
+  --key piped-key 3<&0
+
 mode() { ls -ld "$1" | cut -c 1-10; }
 test "$(mode master)" = -rw-------
 test "$(mode key)" = -rw-------
