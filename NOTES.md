@@ -36,7 +36,7 @@
 - Only their owner can read the master that `build` writes, and the key.
 - In a roster, blank lines and those that begin with `#` are skipped. A name can't begin with a dot,
   have a slash, a backslash or a control character, or differ from another only in case.
-- An audit accepts only what this master could give a student, laid out as an export is. So it also
-  reports a copy that's damaged, is from another master, or has values that a student typed in. It
-  doesn't check a copy's points, and it can't recognize an answer that's reworded or compressed
-  inside a safe section.
+- An audit accepts only a file that this master could give a student, byte for byte. So it also
+  reports a copy that's damaged, is from another master, has a forbidden pair, lacks a safe section,
+  or has values that a student typed in. It takes an undecided section as dropped. It doesn't check a
+  copy's points, and it can't recognize an answer that's reworded or compressed inside a safe section.

@@ -1,6 +1,7 @@
 // Looks for leftovers in a copy. It accepts only what the master could give to a student, so a copy
 // of another lab, or of an older master, isn't called clean.
 import ./container { Section, Tag }
+import ./diagnosis
 import ./extras { Extra }
 import ./handout
 import ./lab_file { LabFile }
@@ -19,6 +20,8 @@ pub type Finding =
   | private_text(Text)
   | stray_record(Record)
   | too_many_records
+  | no_such_draw
+  | missing_section(Tag)
   | unusual_layout
 
 pub fn Finding.message(self) -> Text {
@@ -33,7 +36,10 @@ pub fn Finding.message(self) -> Text {
     :stray_record(record) =>
       "a record doesn't belong in this copy: {listing.line(record.kind, record.fields).trim_end()}"
     :too_many_records => "it has more records than the master"
-    :unusual_layout => "it isn't laid out as an export is, which may show what was changed"
+    :no_such_draw => "no allowed set of the master's faults gives this network and these hints"
+    :missing_section(tag) => "section {tag} is marked safe, but isn't in this copy"
+    :unusual_layout =>
+      "it isn't laid out as an export is: something is missing, repeated or out of order"
   }
 }
 
@@ -85,9 +91,16 @@ fn Auditor.inspect(self, bytes: [u8]) -> List<Finding> {
   strays = student.records.filter(record => not allowed.has(record))
   if not strays.is_empty() { return strays.map(record => Finding.stray_record(record)) }
 
-  // What's left to hide anything in is the order of things, and how numbers are spelled.
-  rewritten = handout.encode(student.lab, [], student.extras.map(extra => extra.section))
-  if rewritten == bytes { [] } else { [:unusual_layout] }
+  planted = diagnosis.faults_in(student.lab, @master.lab) else return [:no_such_draw]
+  safe = @master.extras.filter(extra => extra.decision is :safe).map(extra => extra.section)
+  missing = safe.filter(section => not sections.has(section))
+  if not missing.is_empty() {
+    return missing.map(section => Finding.missing_section(section.tag))
+  }
+
+  // The checks above say what's wrong. This one decides, and leaves no room to hide anything, even
+  // in the order of things or in how numbers are spelled.
+  if bytes == handout.encode(@master.lab, planted, safe) { [] } else { [:unusual_layout] }
 }
 
 fn Auditor.check_section(self, section: Section) -> Finding? {

@@ -18,19 +18,31 @@ const master_source = """
     hint fragments
   section ICON safe text picture
   section NOTE drop text private
-  section HELP safe text "The SECRET is out"
   """
 
-const slow_copy = "title T\ndevice r router\nsetting r mtu 1500\nsetting r speed 10\n"
+const icon = Section { tag: "ICON", body: copy "picture".bytes }
 
-fn audited(bytes: [u8]) -> List<Finding> {
-  master = lab_file.read(source.build(master_source))
+// The records of a student who gets the fault `slow`.
+const slow_copy = """
+  title T
+  device r router
+  setting r mtu 1500
+  setting r speed 10
+  hint shared
+  hint crawl
+
+  """
+
+fn audited(bytes: [u8], master_text: Str = master_source) -> List<Finding> {
+  master = lab_file.read(source.build(master_text))
   Auditor.new(master).findings(bytes)
 }
 
-fn audited_with(section: Section) -> List<Finding> {
-  audited(container.encode(container.decode(source.build(slow_copy)) + [section]))
+fn file_with(lines: Str, section: Section) -> List<u8> {
+  container.encode(container.decode(source.build(lines)) + [section])
 }
+
+fn audited_with(section: Section) -> List<Finding> { audited(file_with(slow_copy, section)) }
 
 fn audited_with_pooled(text: Str) -> List<Finding> {
   var sections = container.decode(source.build(slow_copy))
@@ -53,7 +65,7 @@ test "every export of the example is clean" (seed: Text) {
 }
 
 test "an answer that's also a hint isn't a leftover" {
-  expect audited(source.build(slow_copy + "hint shared\nhint crawl")) == []
+  expect audited(file_with(slow_copy, icon)) == []
 }
 
 test "the master itself isn't clean" {
@@ -87,13 +99,59 @@ test "an unknown section has to be one that's marked safe, and to quote no answe
     == [:uncleared_section("ICON")]
   expect audited_with(Section { tag: "NOTE", body: "private".bytes })
     == [:uncleared_section("NOTE")]
-  expect audited_with(Section { tag: "HELP", body: "The SECRET is out".bytes })
+
+  help = file_with(slow_copy, Section { tag: "HELP", body: "The SECRET is out".bytes })
+  expect audited(help, master_source + "\nsection HELP safe text \"The SECRET is out\"")
     == [:answer_in_section("HELP")]
+  expect audited(source.build(slow_copy)) == [:missing_section("ICON")]
 }
 
 test "an order that points at the fault is found" {
-  reordered = "title T\ndevice r router\nsetting r speed 100\nsetting r mtu 9"
-  expect audited(source.build(reordered)) == [:unusual_layout]
+  reordered = "title T\ndevice r router\nsetting r speed 100\nsetting r mtu 9\n"
+  expect audited(file_with(reordered + "hint shared\nhint fragments", icon)) == [:unusual_layout]
+}
+
+// Audits a copy of the example that has no faults, once its lines have been edited.
+fn audited_after(change: fn(edit List<Text>)) -> List<Finding> {
+  master = lab_file.read(source.build(example))
+  var lines = listing.of_file(lab_file.read(example_copy(master, 0, ""))).lines().map(l => copy l)
+  change(edit lines)
+  file = source.build(lines.join("\n"))
+  Auditor.new(master).findings(file)
+}
+
+fn put_setting(edit lines: List<Text>, slot: Str, value: Str) {
+  for edit line in lines {
+    if line.starts_with("setting {slot} ") { line = "setting {slot} {value}" }
+  }
+}
+
+test "a copy with parts missing, repeated or out of order isn't clean" {
+  expect audited_after(_ => {}) == []
+  expect audited_after(lines => lines.truncate(1)) == [:no_such_draw]
+  expect audited_after(lines => lines.retain(line => not line.starts_with("task")))
+    == [:unusual_layout]
+  expect audited_after(lines => lines.extend(lines.filter(line => line.starts_with("hint"))))
+    == [:no_such_draw]
+  expect audited_after(lines => {
+    first = lines.find_where(line => line.starts_with("device")) else panic("there's no device")
+    lines[first..first + 5].reverse()
+  }) == [:unusual_layout]
+}
+
+test "a copy with a forbidden pair isn't clean, though each of its faults is" {
+  (has_gateway, has_mask) = (each(false, true), each(false, true))
+  found = audited_after(lines => {
+    if has_gateway { put_setting(edit lines, "pc1 gateway", "10.0.1.254") }
+    if has_mask { put_setting(edit lines, "r1:lan address", "10.0.1.1/29") }
+  })
+
+  expect found == if has_gateway and has_mask { [:no_such_draw] } else { [] }
+}
+
+test "a copy with half of a fault, or a fault without its hint, isn't clean" {
+  removed = each("cable pc2:eth0 sw1:p2", "setting pc2 dns 10.0.2.10")
+  expect audited_after(lines => lines.retain(line => line != removed)) == [:no_such_draw]
 }
 
 test "a copy that can't be read isn't clean" {

@@ -30,7 +30,7 @@ spec fn collide(a: Fault, b: Fault) -> Bool {
   }
 }
 
-fn can_combine(a: Fault, b: Fault) -> Bool {
+pub fn can_combine(a: Fault, b: Fault) -> Bool {
   a.name != b.name
     and not a.avoids.has(b.name)
     and not b.avoids.has(a.name)

@@ -110,6 +110,36 @@ pub fn Network.apply(edit self, change: Change) {
   }
 }
 
+// Returns the changes that would give this network the other's cables and settings.
+pub fn Network.changes_to(self, other: Network) -> List<Change> {
+  var changes = List<Change>()
+  for slot, _ in @settings {
+    if not other.settings.has(slot) { changes.push(:unset(slot)) }
+  }
+
+  for slot, value in other.settings {
+    if @settings.get(slot) != value { changes.push(:set(slot, value)) }
+  }
+
+  for a, b in @peers {
+    if a < b and other.peers.get(a) != b { changes.push(:unplug(a, b)) }
+  }
+
+  for a, b in other.peers {
+    if a < b and @peers.get(a) != b { changes.push(:plug(a, b)) }
+  }
+
+  changes
+}
+
+pub fn Change.with_sorted_ends(self) -> Change {
+  match self {
+    :unplug(a, b) if b < a => :unplug(b, a)
+    :plug(a, b) if b < a => :plug(b, a)
+    else => self
+  }
+}
+
 // Returns true if the two change the same setting or the same port, so that one could hide the
 // other.
 pub fn Change.overlaps(self, other: Change) -> Bool {

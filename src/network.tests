@@ -70,6 +70,7 @@ test "a change shows once it's made" {
   network.check_change(change, [])
   network.apply(change)
   expect network.shows(change)
+  expect router().changes_to(network) == [change.with_sorted_ends()]
 }
 
 test "the records' order doesn't show what was changed last" {

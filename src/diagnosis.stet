@@ -1,0 +1,106 @@
+// Works out which of a master's faults a copy was given, from its network and its hints alone.
+//
+// It takes a search, since two faults may make the same change, and one may do the work of two
+// others. The audit only takes the answer as advice, and compares the copy with the file that those
+// faults would make.
+import ./draw
+import ./lab { Fault, Lab }
+import ./network { Change }
+
+// Something that a fault leaves in a copy.
+type Clue = change(Change) | hint(Text)
+
+data Suspect { fault: read Fault, clues: List<Clue> }
+
+// Returns faults that can be drawn together and would make this copy, in the order of its hints.
+pub fn faults_in(student: Lab, master: Lab) -> List<Fault>? {
+  if student.hints.first_items(master.hints.size) != master.hints { return none }
+  hints = student.hints[master.hints.size..]
+  unexplained = counted(clues(master.network.changes_to(student.network), hints))
+
+  var suspects = List<Suspect>()
+  for _, fault in master.faults {
+    suspect = Suspect { fault, clues: clues(fault.changes, fault.hints) }
+    if suspect.fits(unexplained) { suspects.push(suspect) }
+  }
+
+  var inquiry = Inquiry { hints, unexplained }
+  inquiry.solve(suspects, List.filled_by(suspects.size, at => Size(at)))
+}
+
+fn clues(changes: [Change], hints: [Text]) -> List<Clue> {
+  changes.map(change => Clue.change(change.with_sorted_ends())) + hints.map(hint => Clue.hint(hint))
+}
+
+fn counted(found: [Clue]) -> Map<Clue, Int> {
+  var counts = Map<Clue, Int>()
+  for clue in found { counts.increment(clue) }
+  counts
+}
+
+fn Suspect.fits(self, unexplained: Map<Clue, Int>) -> Bool {
+  @clues.all(clue => @clues.count(other => other == clue) <= (unexplained.get(clue) else 0))
+}
+
+type Inquiry { hints: [Text], unexplained: Map<Clue, Int>, chosen: List<Fault> = [] }
+
+// Explains the rest of the clues by the suspects whose positions are in `open`.
+fn Inquiry.solve(edit self, suspects: [Suspect], take open: List<Size>) -> List<Fault>? {
+  if @unexplained.all((_, count) => count == 0) { return in_order_of(@hints, @chosen) }
+
+  while @next_to_try(suspects, open) is some(tried) {
+    open.retain(at => at != tried)
+    suspect = suspects[tried]
+    @chosen.push(suspect.fault)
+    for clue in suspect.clues { @unexplained.get_or_insert(clue, 0) -= 1 }
+
+    still_open = open.filter(at => {
+      suspects[at].fits(@unexplained) and draw.can_combine(suspect.fault, suspects[at].fault)
+    })
+
+    if @solve(suspects, still_open) is some(faults) { return faults }
+    for clue in suspect.clues { @unexplained.increment(clue) }
+    _ = @chosen.pop()
+  }
+
+  none
+}
+
+// Returns a suspect for the clue that has the fewest to spare, or none if a clue has too few. So
+// what's certain is settled first, and most copies need no guess at all.
+fn Inquiry.next_to_try(self, suspects: [Suspect], open: [Size]) -> Size? {
+  var spare = Map<Clue, Int>()
+  for clue, count in @unexplained {
+    if count > 0 { spare[clue] = -count }
+  }
+
+  for at in open {
+    for clue in suspects[at].clues { spare.increment(clue) }
+  }
+
+  entries = spare.entry_list()
+  scarcest = try entries.min_by(entry => entry.value)
+  if scarcest.value < 0 { return none }
+  open.first_where(at => suspects[at].clues.has(scarcest.key))
+}
+
+// Returns the faults in an order that gives these hints, each fault's together.
+fn in_order_of(hints: [Text], faults: [Fault]) -> List<Fault>? {
+  order = try run_order(hints, faults, List.filled_by(faults.size, at => Size(at)))
+  order.map(at => copy faults[at])
+}
+
+fn run_order(hints: [Text], faults: [Fault], left: [Size]) -> List<Size>? {
+  if hints.is_empty() { return copy left }
+
+  var tried = Set<List<Text>>()
+  for first in left {
+    run = faults[first].hints
+    if run.is_empty() or hints.first_items(run.size) != run or not tried.add(run) { continue }
+    if run_order(hints[run.size..], faults, left.filter(at => at != first)) is some(rest) {
+      return [first] + rest
+    }
+  }
+
+  none
+}

@@ -1,0 +1,59 @@
+import ./lab_file
+import ./source
+
+fn lab_of(lines: Str) -> Lab {
+  lab_file.read(source.build("title T\ndevice r router\n{lines}")).lab
+}
+
+fn names_found(student: Str, master: Str) -> Text? {
+  faults = try faults_in(lab_of(student), lab_of(master))
+  faults.map(fault => fault.name).join(" ")
+}
+
+const lookalikes = """
+  fault x 1
+    set r x bad
+    avoid y
+  fault y 1
+    set r y bad
+  fault loud-x 1
+    set r x bad
+    hint one
+    hint two
+    avoid y
+  fault z 1
+    set r z bad
+    hint two
+
+  """
+
+test "faults that make the same change are told apart by their hints" {
+  expect names_found("setting r x bad", lookalikes) == "x"
+  expect names_found("setting r x bad\nhint one\nhint two", lookalikes) == "loud-x"
+  expect names_found("setting r x bad\nhint one", lookalikes) is none
+}
+
+test "the faults come in the order of their hints, and each one's hints stay together" {
+  changes = "setting r x bad\nsetting r z bad\n"
+  expect names_found(changes + "hint two\nhint one\nhint two", lookalikes) == "z loud-x"
+  expect names_found(changes + "hint one\nhint two\nhint two", lookalikes) == "loud-x z"
+  expect names_found(changes + "hint two\nhint two\nhint one", lookalikes) is none
+}
+
+test "a forbidden pair's changes are allowed only if another fault makes them" {
+  changes = "setting r x bad\nsetting r y bad"
+  expect names_found(changes, lookalikes) is none
+  expect names_found(changes, lookalikes + "fault both 1\n set r x bad\n set r y bad") == "both"
+}
+
+// A plain search would try each of the 2^60 ways to choose.
+test "a copy is settled quickly when each change could be either of two faults" {
+  master = List.filled_by(60, n => {
+    "fault quiet{n} 1\n set r k{n} bad\nfault loud{n} 1\n set r k{n} bad\n hint look\n"
+  })
+
+  changes = List.filled_by(60, n => "setting r k{n} bad\n").join("")
+  hint_count = each(0, 30, 60, 61)
+  found = names_found(changes + "hint look\n".repeat(hint_count), master.join(""))
+  expect found.map(names => names.count("loud")) == if hint_count <= 60 { hint_count } else { none }
+}
