@@ -130,6 +130,17 @@ test "export writes each student's faults, and a key that matches" with scenario
   })
 }
 
+// If this changes, an instructor can't make a lost file again from its master and its seed.
+test "the example's export has the same bytes in every release" with scenarios {
+  with_master(() => {
+    expect run_command(export_command()).exit_code == 0
+    expect ["ann", "bo"].map(name => codec.hex(sha256.sha256(contents("out/{name}.lab")))) == [
+      "b79cd9990898864304ce68aa0d63671017ccb4a58721b6d857a531c4fa4c296b",
+      "9c643d2c530773cfbe5b92d06607db973c487054cf71ebb6afdb88defdc9a39f",
+    ]
+  })
+}
+
 test "a change to the roster doesn't change anyone else's file" with scenarios {
   with_master(() => {
     expect run_command(export_command()).exit_code == 0
