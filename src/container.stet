@@ -38,11 +38,38 @@ pub fn Unreadable.message(self) -> Text {
   }
 }
 
+// A file with these sections, as FORMAT.md lays it out.
+pub spec fn file_bytes(sections: [Section]) -> List<u8> {
+  checked = header_bytes(sections.size) + sections.flat_map(section_bytes)
+  sum = crc.crc32_of(0, checked)
+  checked + [u8.wrap(sum), u8.wrap(sum >> 8), u8.wrap(sum >> 16), u8.wrap(sum >> 24)]
+}
+
+spec fn header_bytes(count: Int) -> List<u8> {
+  require count >= 0
+
+  "NLAB".bytes + [1] + leb128.encoding(count)
+}
+
+spec fn section_bytes(section: Section) -> List<u8> { section.tag.bytes + with_size(section.body) }
+
+pub spec fn with_size(bytes: [u8]) -> List<u8> { leb128.encoding(bytes.size) + bytes }
+
+pub spec fn has_distinct_tags(sections: [Section]) -> Bool {
+  every j in 0..sections.size {
+    every i in 0..j { sections[i].tag != sections[j].tag }
+  }
+}
+
 pub fn encode(sections: [Section]) -> List<u8> {
+  claim result == file_bytes(sections)
+
   var file = copy magic.bytes
   file.push(version)
   leb128.put(edit file, u64(sections.size))
-  for section in sections {
+  for at, section in sections {
+    invariant file == header_bytes(sections.size) + sections[..at].flat_map(section_bytes)
+
     file.extend(section.tag)
     cursor.put_length_prefixed(edit file, section.body)
   }
@@ -52,27 +79,63 @@ pub fn encode(sections: [Section]) -> List<u8> {
 }
 
 pub fn decode(file: [u8]) -> List<Section> {
+  // No section is lost, added or changed on the way back.
+  claim every sections: List<Section> {
+    if file == file_bytes(sections) and has_distinct_tags(sections) {
+      succeeds and result == sections
+    }
+  }
+
   if not file.starts_with(magic) { fail Unreadable.not_a_lab }
   read_sections(file) catch cursor.Error(_) { fail Unreadable.cut_short }
 }
 
 fn read_sections(file: [u8]) -> List<Section> {
+  claim every written: List<Section> {
+    if file == file_bytes(written) and has_distinct_tags(written) { succeeds and result == written }
+  }
+
   var input = cursor.new(file)
   _ = input.bytes(magic.size)
   found_version = input.u8()
   if found_version != version { fail Unreadable.other_version(found_version) }
 
   var sections = List<Section>(), tags = Set<Tag>()
-  for _ in 0..input.varint_size() {
-    tag = parse_tag(input.bytes(4)) else fail Unreadable.bad_tag
-    if not tags.add(tag) { fail Unreadable.repeated_section(tag) }
-    sections.push(Section { tag, body: copy input.length_prefixed() })
+  count = input.varint_size()
+  for at in 0..count {
+    invariant sections.size == at
+    invariant every tag in tags {
+      any section in sections { section.tag == tag }
+    }
+
+    invariant every written: List<Section> {
+      if file == file_bytes(written) and has_distinct_tags(written) {
+        count == written.size
+          and sections == written[..at]
+          and file == header_bytes(count) + written[..at].flat_map(section_bytes) + input.rest
+      }
+    }
+
+    section = read_section(edit input)
+    if not tags.add(section.tag) { fail Unreadable.repeated_section(section.tag) }
+    sections.push(section)
   }
 
   checksum = crc.crc32(0, file[..input.position()])
   if input.le32() != checksum { fail Unreadable.bad_checksum }
   if not input.is_at_end() { fail Unreadable.trailing_bytes(input.remaining()) }
   sections
+}
+
+fn read_section(edit input: cursor.Cursor) -> Section {
+  claim every section: Section {
+    if (old input.rest).starts_with(section_bytes(section)) {
+      succeeds and result == section and old input.rest == section_bytes(section) + input.rest
+    }
+  }
+
+  tag = parse_tag(input.bytes(4)) else fail Unreadable.bad_tag
+  Section { tag, body: copy input.length_prefixed() }
 }
 
 pub fn parse_tag(bytes: [u8]) -> Tag? { Tag.of(copy try bytes.utf8()) }
