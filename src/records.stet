@@ -26,7 +26,11 @@ pub table Kind | tag: Str | keyword: Str | field_count: Size | operands: Str    
 
 pub data Record { kind: Kind, fields: List<Text> } where fields.size == kind.field_count
 
-pub fn kind_with_tag(tag: Str) -> Kind? { Kind.all.first_where(kind => kind.tag == tag) }
+pub fn kind_with_tag(tag: Str) -> Kind? {
+  claim every kind: Kind { (result == kind) == (kind.tag == tag) }
+
+  Kind.all.first_where(kind => kind.tag == tag)
+}
 
 // A record doesn't fit with the others. The message says why.
 pub data Mistake { message: Text }
