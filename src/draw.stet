@@ -4,6 +4,7 @@ import cursor
 import random
 import sha256
 import ./lab { Fault }
+import ./network
 import ./search { Candidate, Search }
 
 // One student's faults. Only this module can make one.
@@ -26,7 +27,7 @@ pub spec fn is_allowed(faults: [Fault]) -> Bool {
 
 spec fn collide(a: Fault, b: Fault) -> Bool {
   any ours in a.changes {
-    any theirs in b.changes { ours.overlaps(theirs) }
+    any theirs in b.changes { network.clash(ours, theirs) }
   }
 }
 

@@ -104,10 +104,6 @@ fn student_records(lab: Lab, planted: [Fault]) -> List<Record> {
     + hints.map(hint => Record { kind: :hint, fields: [hint] })
 }
 
-fn faulty_network(take network: Network, planted: [Fault]) -> Network {
-  for fault in planted {
-    for change in fault.changes { network.apply(change) }
-  }
-
-  network
+fn faulty_network(working: Network, planted: [Fault]) -> Network {
+  working.changed_by(planted.flat_map(fault => fault.changes))
 }

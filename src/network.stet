@@ -1,4 +1,6 @@
 // Devices, ports, cables and settings, and the changes that a fault can make to them.
+part network_rules
+
 import ./records { Mistake, Record }
 
 // Where a setting is kept. Its owner is a device or a port.
@@ -29,6 +31,8 @@ pub fn Network.add_port(edit self, port: Str) {
 }
 
 pub fn Network.add_cable(edit self, a: Str, b: Str) {
+  claim if (old self).has_whole_cables() { @has_whole_cables() }
+
   @check_ends(a, b)
   for port in [a, b] {
     if @peers.has(port) { refuse("{port} already has a cable") }
@@ -45,6 +49,8 @@ pub fn Network.add_setting(edit self, slot: Slot, value: Str) {
 
 // Fails unless a fault that has made the `earlier` changes can make this one too.
 pub fn Network.check_change(self, change: Change, earlier: [Change]) {
+  claim if succeeds and @can_take(earlier) { @can_take(earlier + [change]) }
+
   match change {
     :set(slot, _) | :unset(slot) => @check_owner(slot)
     :unplug(a, b) | :plug(a, b) => @check_ends(a, b)
@@ -87,6 +93,8 @@ fn refuse(message: Str) { fail Mistake { message } }
 
 // Returns true if the network is as the change would leave it.
 pub fn Network.shows(self, change: Change) -> Bool {
+  claim result == @has(change)
+
   match change {
     :set(slot, value) => @settings.get(slot) == value
     :unset(slot) => not @settings.has(slot)
@@ -95,7 +103,21 @@ pub fn Network.shows(self, change: Change) -> Bool {
   }
 }
 
-pub fn Network.apply(edit self, change: Change) {
+// Returns the network with these changes made.
+pub fn Network.changed_by(self, changes: [Change]) -> Network {
+  claim if is_in_order(changes) { result.is_changed(self, changes) }
+
+  var network = copy self
+  for at, change in changes {
+    invariant if is_in_order(changes) { network.is_changed(self, changes[..at]) }
+
+    network.apply(change)
+  }
+
+  network
+}
+
+fn Network.apply(edit self, change: Change) {
   match change {
     :set(slot, value) => @settings[slot] = value
     :unset(slot) => _ = @settings.swap_remove(slot)
@@ -143,6 +165,9 @@ pub fn Change.with_sorted_ends(self) -> Change {
 // Returns true if the two change the same setting or the same port, so that one could hide the
 // other.
 pub fn Change.overlaps(self, other: Change) -> Bool {
+  claim result == clash(self, other)
+
+  prove if self is :unplug(a, b) | :plug(a, b) { @touches_port(a) and @touches_port(b) }
   match self {
     :set(slot, _) | :unset(slot) => other.uses_slot(slot)
     :unplug(a, b) | :plug(a, b) => other.uses_port(a) or other.uses_port(b)
