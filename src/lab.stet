@@ -1,7 +1,7 @@
 // A whole lab, put together from its records and checked. A student's copy is a lab with no faults
 // and no answers.
 import ./network { Change, Network, Slot }
-import ./records { Mistake, Record }
+import ./records { Kind, Mistake, Record }
 
 pub const max_points = 65_535
 
@@ -27,18 +27,85 @@ pub data Lab {
   answers: List<Answer> = [],
 }
 
+// Each fault alters the working network, and would leave a whole one.
+pub spec fn Lab.is_sound(self) -> Bool {
+  @network.has_whole_cables()
+    and every name, fault in @faults { fault.name == name and @network.can_take(fault.changes) }
+}
+
+// The lab has all that the records say, each in its place, and nothing else.
+pub spec fn Lab.is_made_of(self, records: [Record]) -> Bool {
+  every record: Record {
+    @says(record) == any source in records { means_same(source, record) }
+  }
+}
+
+pub spec fn Lab.says(self, record: Record) -> Bool {
+  fields = record.fields
+  match record.kind {
+    :title => @title == fields[0]
+    :task => @tasks.has(fields[0])
+    :device => @network.models.get(fields[0]) == fields[1]
+    :port => @network.ports.has(fields[0])
+    :cable => @network.peers.get(fields[0]) == fields[1]
+    :setting => @network.settings.get(Slot { owner: fields[0], key: fields[1] }) == fields[2]
+    :hint => @hints.has(fields[0])
+    :answer => @answers.has(Answer { fault: none, text: fields[0] })
+    :fault_answer => @answers.has(Answer { fault: fields[0], text: fields[1] })
+    else => @faults.get(fields[0]) is some(fault) and fault.says(record)
+  }
+}
+
+pub spec fn Fault.says(self, record: Record) -> Bool {
+  fields = record.fields
+  match record.kind {
+    :fault => parse_points(fields[1]) == @points
+    :fault_set => @changes.has(:set(Slot { owner: fields[1], key: fields[2] }, fields[3]))
+    :fault_unset => @changes.has(:unset(Slot { owner: fields[1], key: fields[2] }))
+    :fault_unplug => @changes.has(:unplug(fields[1], fields[2]))
+    :fault_plug => @changes.has(:plug(fields[1], fields[2]))
+    :fault_avoid => @avoids.has(fields[1])
+    :fault_hint => @hints.has(fields[1])
+    else => false
+  }
+}
+
+// A cable can be written from either end, and a number with leading zeros.
+pub spec fn means_same(a: Record, b: Record) -> Bool {
+  a.kind == b.kind and match a.kind {
+    :cable => a.fields == b.fields or a.fields == [b.fields[1], b.fields[0]]
+    :fault => a.fields[0] == b.fields[0] and parse_points(a.fields[1]) == parse_points(b.fields[1])
+    else => a.fields == b.fields
+  }
+}
+
 // `at` is the position of the record that's wrong, or none if one is missing.
 pub data InvalidLab { at: Size?, message: Text }
 
 // The records may come in any order, but those of one kind keep theirs.
 pub fn from_records(records: [Record]) -> Lab {
-  if records.count(record => record.kind is :title) != 1 {
-    at = records.find_last_where(record => record.kind is :title)
-    fail InvalidLab { at, message: "a lab needs exactly one title" }
+  claim if succeeds { result.is_sound() }
+  claim if succeeds { result.is_made_of(records) }
+
+  first_title = records.find_where(record => record.kind is :title)
+  last_title = records.find_last_where(record => record.kind is :title)
+  if first_title is not some(title_at) or first_title != last_title {
+    fail InvalidLab { at: last_title, message: "a lab needs exactly one title" }
   }
 
-  var lab = Lab {}
-  for at in List.filled_by(records.size, at => at).sorted_by(at => Int(records[at].kind)) {
+  var lab = Lab { title: records[title_at].fields[0] }
+  order = in_order_of_kind(records)
+  for step, at in order {
+    invariant lab.is_sound()
+    invariant lab.faults.is_empty()
+      or (step > 0 and Int(records[order[step - 1]].kind) >= Int(Kind.fault))
+    invariant lab.title == records[title_at].fields[0]
+    invariant every record: Record {
+      if record.kind is not :title {
+        lab.says(record) == any done in order[..step] { means_same(records[done], record) }
+      }
+    }
+
     lab.add(records[at]) catch e { fail InvalidLab { at, message: e.message } }
   }
 
@@ -51,13 +118,35 @@ pub fn from_records(records: [Record]) -> Lab {
   lab
 }
 
+// Returns the records' positions.
+fn in_order_of_kind(records: [Record]) -> List<Int> {
+  claim every at in result { 0 <= at < records.size }
+  claim every at in 0..records.size { result.has(at) }
+  claim every step in 1..result.size {
+    Int(records[result[step - 1]].kind) <= Int(records[result[step]].kind)
+  }
+
+  List.filled_by(records.size, at => at).sorted_by(at => Int(records[at].kind))
+}
+
+// The network has to be finished before any fault is checked against it.
 fn Lab.add(edit self, record: Record) {
+  proved require @faults.is_empty() or Int(record.kind) >= Int(Kind.fault)
+  claim if Int(record.kind) < Int(Kind.fault) { @faults.is_empty() }
+  claim @title == old @title
+  claim if succeeds and (old self).is_sound() { @is_sound() }
+  claim every other: Record {
+    if succeeds and other.kind is not :title {
+      @says(other) == ((old self).says(other) or means_same(record, other))
+    }
+  }
+
   fields = record.fields
   name = fields[0]
   if record.kind.scope is :fault { @check_fault_exists(name) }
 
   match record.kind {
-    :title => @title = fields[0]
+    :title => {}  // The lab begins with it.
     :task => @tasks.push(fields[0])
     :device => @network.add_device(name, fields[1])
     :port => @network.add_port(name)
