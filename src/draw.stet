@@ -31,7 +31,17 @@ spec fn collide(a: Fault, b: Fault) -> Bool {
   }
 }
 
+spec fn go_together(a: Fault, b: Fault) -> Bool {
+  a.name != b.name
+    and not a.avoids.has(b.name)
+    and not b.avoids.has(a.name)
+    and not collide(a, b)
+    and not collide(b, a)
+}
+
 pub fn can_combine(a: Fault, b: Fault) -> Bool {
+  claim result == go_together(a, b)
+
   a.name != b.name
     and not a.avoids.has(b.name)
     and not b.avoids.has(a.name)
@@ -39,12 +49,33 @@ pub fn can_combine(a: Fault, b: Fault) -> Bool {
 }
 
 // The faults to draw from.
-pub type Deck { faults: List<Fault>, candidates: List<Candidate>, search: Search }
+pub type Deck { pub readonly faults: List<Fault>, search: Search }
+  claim describe(@search.given, @faults)
+
+spec fn describe(candidates: [Candidate], faults: [Fault]) -> Bool {
+  candidates.size == faults.size and every i, fault in faults {
+    candidates[i].points == fault.points and every j in 0..faults.size {
+      candidates[i].rivals.has(j) == (i != j and not go_together(fault, faults[j]))
+    }
+  }
+}
 
 pub fn Deck.new(take faults: List<Fault>) -> Deck {
+  claim result.faults == faults
+
+  Deck { search: Search.new(candidates_for(faults)), faults }
+}
+
+fn candidates_for(faults: [Fault]) -> List<Candidate> {
+  claim describe(result, faults) and search.are_mutual(result)
+
   var candidates = faults.map(fault => Candidate { points: fault.points, rivals: BitSet.new() })
   for i in 0..faults.size {
+    invariant has_pairs_before(i, 0, candidates, faults)
+
     for j in 0..i {
+      invariant has_pairs_before(i, j, candidates, faults)
+
       if not can_combine(faults[i], faults[j]) {
         candidates[i].rivals.add(j)
         candidates[j].rivals.add(i)
@@ -52,39 +83,31 @@ pub fn Deck.new(take faults: List<Fault>) -> Deck {
     }
   }
 
-  Deck { faults, search: Search.new(candidates), candidates }
+  candidates
+}
+
+spec fn has_pairs_before(i: Int, j: Int, candidates: [Candidate], faults: [Fault]) -> Bool {
+  candidates.size == faults.size and every a, fault in faults {
+    candidates[a].points == fault.points and every b: Size {
+      is_done = max(a, b) < i or (max(a, b) == i and min(a, b) < j)
+      candidates[a].rivals.has(b)
+        == (is_done and a != b and b < faults.size and not go_together(fault, faults[b]))
+    }
+  }
 }
 
 // Returns none if no allowed faults add up to `points`. Otherwise any that do may be drawn.
-//
-// It goes through the faults in a shuffled order, and keeps each one if the rest of the points can
-// still be made. The search only advises, so a slip there can't make a draw break the rules.
 pub fn Deck.draw(edit self, points: Size, seed: Str, student: Str) -> Draw? {
-  claim if result is some(draw) { draw.points == points }
+  claim @faults == old @faults
+  claim if result is some(draw) {
+    draw.points == points and every fault in draw.faults { @faults.has(fault) }
+  }
 
   var order = List.filled_by(@faults.size, at => Size(at)), rng = generator(seed, student)
   rng.shuffle(edit order)
 
-  var chosen = List<Fault>(), left = points, open = BitSet.of(order)
-  if not @search.can_make(open, points) { return none }
-  for at in order {
-    invariant chosen.sum(fault => fault.points) + left == points and is_allowed(chosen)
-
-    fault = @faults[at]
-    open.remove(at)
-    if fault.points > left or not chosen.all(other => can_combine(fault, other)) { continue }
-
-    var still_open = copy open
-    still_open.remove_all(@candidates[at].rivals)
-    if @search.can_make(still_open, left - fault.points) {
-      chosen.push(fault)
-      left -= fault.points
-      open = still_open
-    }
-  }
-
-  if left != 0 { panic("the search said that the points could be made") }
-  Draw { points, faults: chosen }
+  picks = try @search.first_choice(order, points)
+  Draw { points, faults: picks.map(at => copy @faults[at]) }
 }
 
 // A student's numbers come from their own name, so the rest of the roster makes no difference.

@@ -1,46 +1,148 @@
-// Answers whether some faults, of which no two are rivals, add up to a number of points. Faults are
-// known here only by their positions.
+// Finds faults, of which no two are rivals, that add up to a number of points. Faults are known
+// here only by their positions.
 //
-// The answer is exact. The problem is NP-hard, so a large and tangled set of rivals can be slow.
+// The search is exact. The problem is NP-hard, so a large and tangled set of rivals can be slow.
 import bitset { BitSet }
 
 pub data Candidate { points: Size, rivals: BitSet }
 
+// Each rival is another of the candidates, and the rivalry goes both ways.
+pub spec fn are_mutual(candidates: [Candidate]) -> Bool {
+  every at, candidate in candidates {
+    every rival: Size {
+      if candidate.rivals.has(rival) {
+        rival < candidates.size and rival != at and candidates[rival].rivals.has(at)
+      }
+    }
+  }
+}
+
+// The picks are all open, none is there twice, no two are rivals, and they add up to the points.
+pub spec fn is_choice(candidates: [Candidate], open: BitSet, picks: [Size], points: Int) -> Bool {
+  (every at in picks { at < candidates.size and open.has(at) })
+    and (every j in 0..picks.size {
+      every i in 0..j { picks[i] != picks[j] }
+    })
+    and (every a in picks {
+      every b in picks { not candidates[a].rivals.has(b) }
+    })
+    and picks.sum(at => worth(candidates, at)) == points
+}
+
+pub spec fn worth(candidates: [Candidate], at: Size) -> Int {
+  claim result >= 0
+
+  candidates.get(at)?.points else 0
+}
+
 pub type Search {
+  pub readonly given: List<Candidate>,       // in the caller's order
   candidates: List<Candidate>,               // in the order that they're searched
   places: List<Size>,                        // where each of the caller's faults is in that order
+  order: List<Size>,                         // and which of them is at each place
   dead_ends: Set<(List<u64>, Int)> = Set(),  // open faults, and points that they can't make
+}
+  claim are_mutual(@given) and are_mutual(@candidates)
+  claim are_inverse(@order, @places) and is_arranged(@candidates, @given, @order)
+
+spec fn are_inverse(order: [Size], places: [Size]) -> Bool {
+  order.size == places.size
+    and (every place, at in order { at < places.size and places[at] == place })
+    and (every at, place in places { place < order.size and order[place] == at })
+}
+
+spec fn is_arranged(arranged: [Candidate], given: [Candidate], order: [Size]) -> Bool {
+  arranged.size == order.size and given.size == order.size and every place, at in order {
+    at < given.size
+      and arranged[place].points == given[at].points
+      and every other in 0..order.size {
+        arranged[place].rivals.has(other) == given[at].rivals.has(order[other])
+      }
+  }
 }
 
 // Past this many, dead ends are forgotten. That costs time, and never changes an answer.
 const max_dead_ends = 1 << 20
 
-pub fn Search.new(candidates: [Candidate]) -> Search {
-  order = search_order(candidates)
-  var places = List.filled(order.size, Size(0))
-  for place, at in order { places[at] = place }
+pub fn Search.new(take candidates: List<Candidate>) -> Search {
+  proved require are_mutual(candidates)
+  claim identical(result.given, candidates)
 
+  order = search_order(candidates)
+  places = inverse(order, candidates.size)
   arranged = order.map(at => Candidate {
     ..candidates[at],
     rivals: rearranged(candidates[at].rivals, places),
   })
 
-  Search { candidates: arranged, places }
+  Search { given: candidates, candidates: arranged, places, order }
+}
+
+spec fn lists_each_once(order: [Size], count: Int) -> Bool {
+  (every at in order { at < count })
+    and (every at in 0..count {
+      any listed in order { listed == at }
+    })
+    and (every j in 0..order.size {
+      every i in 0..j { order[i] != order[j] }
+    })
+}
+
+spec fn lists_once(order: [Size], placed: BitSet, count: Int) -> Bool {
+  (every at in order { at < count })
+    and (every at: Size { placed.has(at) == order.has(at) })
+    and (every j in 0..order.size {
+      every i in 0..j { order[i] != order[j] }
+    })
+}
+
+fn inverse(order: [Size], count: Size) -> List<Size> {
+  proved require lists_each_once(order, count)
+  claim result.size == count and are_inverse(order, result)
+
+  var places = List.filled(count, Size(0))
+  for place, at in order {
+    invariant places.size == count and every done in 0..place { places[order[done]] == done }
+
+    places[at] = place
+  }
+
+  proof pigeonhole_in_range(order, at => at, 0, count)
+  prove every at, place in places { place < order.size and order[place] == at }
+  proof pigeonhole_in_range(places, place => place, 0, order.size)
+  places
 }
 
 fn rearranged(positions: BitSet, places: [Size]) -> BitSet {
+  claim every place: Int {
+    result.has(place) == any at in 0..places.size { positions.has(at) and places[at] == place }
+  }
+
   BitSet.of(positions.list().map(at => places[at]))
 }
 
 // Returns an order in which rivals are close together. The search then settles one group of rivals
 // before it starts on the next, and so meets the same dead ends however it settled the others.
 fn search_order(candidates: [Candidate]) -> List<Size> {
+  proved require are_mutual(candidates)
+  claim lists_each_once(result, candidates.size)
+
   var order = List<Size>(), placed = BitSet.new(), next = 0
   starts = List.filled_by(candidates.size, at => Size(at))
-  for start in starts.sorted_by(at => candidates[at].rivals.count()) {
+  sorted = starts.sorted_by(at => candidates[at].rivals.count())
+  for step, start in sorted {
+    invariant lists_once(order, placed, candidates.size)
+    invariant every done in sorted[..step] { placed.has(done) }
+
     if placed.add(start) { order.push(start) }
     while next < order.size {
+      invariant lists_once(order, placed, candidates.size)
+      invariant every done in sorted[..step + 1] { placed.has(done) }
+
       for rival in candidates[order[next]].rivals.iter() {
+        invariant lists_once(order, placed, candidates.size)
+        invariant every done in sorted[..step + 1] { placed.has(done) }
+
         if placed.add(rival) { order.push(rival) }
       }
 
@@ -51,27 +153,80 @@ fn search_order(candidates: [Candidate]) -> List<Size> {
   order
 }
 
-// Returns true if some of the `open` faults add up to exactly `points`.
-pub fn Search.can_make(edit self, open: BitSet, points: Int) -> Bool {
-  @explore(rearranged(open, @places), points)
+// Goes through the faults in this order, and keeps each one if the rest of the points can still be
+// made. It always has a plan for making them, and each step keeps that or finds another.
+pub fn Search.first_choice(edit self, order: [Size], points: Size) -> List<Size>? {
+  claim identical(@given, old @given)
+  claim if result is some(picks) { is_choice(@given, BitSet.of(order), picks, points) }
+
+  var chosen = List<Size>(), left: Int = points, open = BitSet.of(order)
+  spec all = open
+  var plan = try @find(open, points)
+  for step, at in order {
+    invariant identical(@given, old @given)
+    invariant is_choice(@given, all, chosen, points - left) and is_choice(@given, open, plan, left)
+    invariant every other: Size {
+      if open.has(other) {
+        all.has(other)
+          and order[step..].has(other)
+          and every pick in chosen { pick != other and not @given[pick].rivals.has(other) }
+      }
+    }
+
+    if not open.remove(at) { continue }
+    var still_open = copy open
+    still_open.remove_all(@given[at].rivals)
+    still_left = left - @given[at].points
+    if plan.find(at) is some(planned) {
+      _ = plan.remove(planned)
+    } else {
+      plan = @find(still_open, still_left) else continue
+    }
+
+    chosen.push(at)
+    (open, left) = (still_open, still_left)
+  }
+
+  prove plan.is_empty()
+  chosen
 }
 
-fn Search.explore(edit self, open: BitSet, points: Int) -> Bool {
-  if points <= 0 { return points == 0 }
+// Returns some of the `open` faults that add up to exactly `points`, or none if there aren't any.
+pub fn Search.find(edit self, open: BitSet, points: Int) -> List<Size>? {
+  claim identical(@given, old @given)
+  claim if result is some(picks) { is_choice(@given, open, picks, points) }
+
+  picks = try @explore(rearranged(open, @places), points)
+  picks.map(place => @order[place])
+}
+
+fn Search.explore(edit self, open: BitSet, points: Int) -> List<Size>? {
+  claim identical(self, Search { ..old self, dead_ends: @dead_ends })
+  claim if result is some(picks) { is_choice(@candidates, open, picks, points) }
+
+  if points < 0 { return none }
+  if points == 0 { return [] }
   state = (copy open.key(), points)
-  if @dead_ends.has(state) { return false }
+  if @dead_ends.has(state) { return none }
 
   var rest = copy open
   while rest.first_from(0) is some(first) and @might_make(rest, points) {
+    invariant identical(self, Search { ..old self, dead_ends: @dead_ends })
+    invariant every at: Size {
+      if rest.has(at) { open.has(at) }
+    }
+
     rest.remove(first)
     var compatible = copy rest
     compatible.remove_all(@candidates[first].rivals)
-    if @explore(compatible, points - @candidates[first].points) { return true }
+    if @explore(compatible, points - @candidates[first].points) is some(others) {
+      return others + [first]
+    }
   }
 
   if @dead_ends.size >= max_dead_ends { @dead_ends = Set() }
   @dead_ends.add(state)
-  false
+  none
 }
 
 // A quick test, which is only sure when it returns false. It splits the faults into groups whose

@@ -23,6 +23,6 @@ test "the search agrees with trying every subset" (
   everything = BitSet.new().complement(10)
   var search = Search.new(candidates)
   for points in 0..=(worths.sum() + 1) {
-    expect search.can_make(everything, points) == possible.has(points)
+    expect (search.find(everything, points) is not none) == possible.has(points)
   }
 }
