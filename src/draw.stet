@@ -1,4 +1,6 @@
 // Chooses each student's faults.
+part proofs/draw
+
 import bitset { BitSet }
 import cursor
 import random
@@ -23,6 +25,13 @@ pub spec fn is_allowed(faults: [Fault]) -> Bool {
       }
     }
   }
+}
+
+// They're some of the deck's faults, are allowed together, and add up to exactly the points.
+pub spec fn is_draw_from(deck: [Fault], faults: [Fault], points: Int) -> Bool {
+  (every fault in faults { deck.has(fault) })
+    and is_allowed(faults)
+    and faults.sum(fault => fault.points) == points
 }
 
 spec fn collide(a: Fault, b: Fault) -> Bool {
@@ -52,14 +61,6 @@ pub fn can_combine(a: Fault, b: Fault) -> Bool {
 pub type Deck { pub readonly faults: List<Fault>, search: Search }
   claim describe(@search.given, @faults)
 
-spec fn describe(candidates: [Candidate], faults: [Fault]) -> Bool {
-  candidates.size == faults.size and every i, fault in faults {
-    candidates[i].points == fault.points and every j in 0..faults.size {
-      candidates[i].rivals.has(j) == (i != j and not go_together(fault, faults[j]))
-    }
-  }
-}
-
 pub fn Deck.new(take faults: List<Fault>) -> Deck {
   claim result.faults == faults
 
@@ -86,27 +87,28 @@ fn candidates_for(faults: [Fault]) -> List<Candidate> {
   candidates
 }
 
-spec fn has_pairs_before(i: Int, j: Int, candidates: [Candidate], faults: [Fault]) -> Bool {
-  candidates.size == faults.size and every a, fault in faults {
-    candidates[a].points == fault.points and every b: Size {
-      is_done = max(a, b) < i or (max(a, b) == i and min(a, b) < j)
-      candidates[a].rivals.has(b)
-        == (is_done and a != b and b < faults.size and not go_together(fault, faults[b]))
-    }
-  }
-}
-
 // Returns none if no allowed faults add up to `points`. Otherwise any that do may be drawn.
 pub fn Deck.draw(edit self, points: Size, seed: Str, student: Str) -> Draw? {
   claim @faults == old @faults
   claim if result is some(draw) {
-    draw.points == points and every fault in draw.faults { @faults.has(fault) }
+    draw.points == points and is_draw_from(@faults, draw.faults, points)
+  }
+
+  claim every faults: List<Fault> {
+    if is_draw_from(@faults, faults, points) { result is not none }
   }
 
   var order = List.filled_by(@faults.size, at => Size(at)), rng = generator(seed, student)
   rng.shuffle(edit order)
 
-  picks = try @search.first_choice(order, points)
+  found = @search.first_choice(order, points)
+  prove every faults: List<Fault> {
+    if is_draw_from(@faults, faults, points) { found is not none }
+  } by {
+    draw_is_a_choice(@search.given, @faults, BitSet.of(order), faults, points)
+  }
+
+  picks = try found
   Draw { points, faults: picks.map(at => copy @faults[at]) }
 }
 

@@ -2,6 +2,8 @@
 // here only by their positions.
 //
 // The search is exact. The problem is NP-hard, so a large and tangled set of rivals can be slow.
+part proofs/search
+
 import bitset { BitSet }
 
 pub data Candidate { points: Size, rivals: BitSet }
@@ -29,6 +31,10 @@ pub spec fn is_choice(candidates: [Candidate], open: BitSet, picks: [Size], poin
     and picks.sum(at => worth(candidates, at)) == points
 }
 
+pub spec fn is_dead_end(candidates: [Candidate], open: BitSet, points: Int) -> Bool {
+  every picks: List<Size> { not is_choice(candidates, open, picks, points) }
+}
+
 pub spec fn worth(candidates: [Candidate], at: Size) -> Int {
   claim result >= 0
 
@@ -44,22 +50,11 @@ pub type Search {
 }
   claim are_mutual(@given) and are_mutual(@candidates)
   claim are_inverse(@order, @places) and is_arranged(@candidates, @given, @order)
-
-spec fn are_inverse(order: [Size], places: [Size]) -> Bool {
-  order.size == places.size
-    and (every place, at in order { at < places.size and places[at] == place })
-    and (every at, place in places { place < order.size and order[place] == at })
-}
-
-spec fn is_arranged(arranged: [Candidate], given: [Candidate], order: [Size]) -> Bool {
-  arranged.size == order.size and given.size == order.size and every place, at in order {
-    at < given.size
-      and arranged[place].points == given[at].points
-      and every other in 0..order.size {
-        arranged[place].rivals.has(other) == given[at].rivals.has(order[other])
-      }
+  claim every state in @dead_ends {
+    every open: BitSet {
+      if open.key() == state.0 { is_dead_end(@candidates, open, state.1) }
+    }
   }
-}
 
 // Past this many, dead ends are forgotten. That costs time, and never changes an answer.
 const max_dead_ends = 1 << 20
@@ -76,24 +71,6 @@ pub fn Search.new(take candidates: List<Candidate>) -> Search {
   })
 
   Search { given: candidates, candidates: arranged, places, order }
-}
-
-spec fn lists_each_once(order: [Size], count: Int) -> Bool {
-  (every at in order { at < count })
-    and (every at in 0..count {
-      any listed in order { listed == at }
-    })
-    and (every j in 0..order.size {
-      every i in 0..j { order[i] != order[j] }
-    })
-}
-
-spec fn lists_once(order: [Size], placed: BitSet, count: Int) -> Bool {
-  (every at in order { at < count })
-    and (every at: Size { placed.has(at) == order.has(at) })
-    and (every j in 0..order.size {
-      every i in 0..j { order[i] != order[j] }
-    })
 }
 
 fn inverse(order: [Size], count: Size) -> List<Size> {
@@ -158,6 +135,7 @@ fn search_order(candidates: [Candidate]) -> List<Size> {
 pub fn Search.first_choice(edit self, order: [Size], points: Size) -> List<Size>? {
   claim identical(@given, old @given)
   claim if result is some(picks) { is_choice(@given, BitSet.of(order), picks, points) }
+  claim if result is none { is_dead_end(@given, BitSet.of(order), points) }
 
   var chosen = List<Size>(), left: Int = points, open = BitSet.of(order)
   spec all = open
@@ -195,14 +173,24 @@ pub fn Search.first_choice(edit self, order: [Size], points: Size) -> List<Size>
 pub fn Search.find(edit self, open: BitSet, points: Int) -> List<Size>? {
   claim identical(@given, old @given)
   claim if result is some(picks) { is_choice(@given, open, picks, points) }
+  claim if result is none { is_dead_end(@given, open, points) }
 
-  picks = try @explore(rearranged(open, @places), points)
+  open_places = rearranged(open, @places)
+  found = @explore(open_places, points)
+  prove every picks: List<Size> {
+    if is_choice(@given, open, picks, points) { found is not none }
+  } by {
+    prove is_choice(@candidates, open_places, picks.map(at => @places.get(at) else 0), points)
+  }
+
+  picks = try found
   picks.map(place => @order[place])
 }
 
 fn Search.explore(edit self, open: BitSet, points: Int) -> List<Size>? {
   claim identical(self, Search { ..old self, dead_ends: @dead_ends })
   claim if result is some(picks) { is_choice(@candidates, open, picks, points) }
+  claim if result is none { is_dead_end(@candidates, open, points) }
 
   if points < 0 { return none }
   if points == 0 { return [] }
@@ -216,12 +204,24 @@ fn Search.explore(edit self, open: BitSet, points: Int) -> List<Size>? {
       if rest.has(at) { open.has(at) }
     }
 
+    invariant if is_dead_end(@candidates, rest, points) { is_dead_end(@candidates, open, points) }
+
+    spec before = rest
     rest.remove(first)
     var compatible = copy rest
     compatible.remove_all(@candidates[first].rivals)
     if @explore(compatible, points - @candidates[first].points) is some(others) {
       return others + [first]
     }
+
+    proof with_or_without(@candidates, before, first, rest, compatible, points)
+  }
+
+  prove is_dead_end(@candidates, rest, points)
+  prove every other: BitSet {
+    if other.key() == open.key() { is_dead_end(@candidates, other, points) }
+  } by {
+    same_key(other, open)
   }
 
   if @dead_ends.size >= max_dead_ends { @dead_ends = Set() }
@@ -232,13 +232,45 @@ fn Search.explore(edit self, open: BitSet, points: Int) -> List<Size>? {
 // A quick test, which is only sure when it returns false. It splits the faults into groups whose
 // members are all rivals, and takes at most one from each, ignoring rivals in other groups.
 fn Search.might_make(self, open: BitSet, points: Size) -> Bool {
+  claim if points > 0 and not result { is_dead_end(@candidates, open, points) }
+
   var ungrouped = copy open, totals = BitSet.of([0])
   while ungrouped.first_from(0) is some(first) {
+    invariant points == 0 or not totals.has(points)
+    invariant every picks: List<Size> {
+      if is_choice(@candidates, open, picks, points) {
+        totals.has(worth_outside(@candidates, picks, ungrouped))
+      }
+    }
+
     before = copy totals
     var joinable = copy ungrouped
     while joinable.first_from(first) is some(member) {
+      invariant every at: Size {
+        if joinable.has(at) { ungrouped.has(at) }
+      }
+
+      invariant every picks: List<Size> {
+        if is_choice(@candidates, open, picks, points) {
+          totals.has(worth_outside(@candidates, picks, ungrouped))
+            and (before.has(worth_outside(@candidates, picks, ungrouped))
+              or every at in picks { not joinable.has(at) })
+        }
+      }
+
       totals.add_all(raised(before, @candidates[member].points, points))
+      spec with_member = ungrouped
       ungrouped.remove(member)
+      prove every picks: List<Size> {
+        if is_choice(@candidates, open, picks, points) {
+          worth_outside(@candidates, picks, ungrouped)
+            == worth_outside(@candidates, picks, with_member)
+              + if picks.has(member) { worth(@candidates, member) } else { 0 }
+        }
+      } by {
+        grouping_adds(@candidates, picks, with_member, member, ungrouped)
+      }
+
       joinable.retain_all(@candidates[member].rivals)
     }
 
@@ -250,11 +282,20 @@ fn Search.might_make(self, open: BitSet, points: Size) -> Bool {
 
 // Adds `amount` to each total. Those above `limit` may be left out.
 fn raised(totals: BitSet, amount: Size, limit: Size) -> BitSet {
+  claim every total: Size {
+    if totals.has(total) and total + amount <= limit { result.has(total + amount) }
+  }
+
   words = totals.key()
   whole_words = amount / 64
   bits = amount % 64
   var moved = List.filled(whole_words + words.size + 1, u64(0))
   for at, word in words {
+    invariant moved.size == whole_words + words.size + 1
+    invariant every total in 0..64 * at {
+      if has_bit(words, total) { has_bit(moved, total + amount) }
+    }
+
     moved[whole_words + at] |= word <<% bits
     if bits > 0 { moved[whole_words + at + 1] |= word >> (64 - bits) }
   }
