@@ -198,18 +198,45 @@ pub spec fn Network.mentions(self, text: Text) -> Bool {
 // Cables and settings are sorted, since one that came last, or whose ends were the other way round,
 // would show a student where a fault was planted.
 pub fn Network.records(self) -> List<Record> {
+  claim every record: Record { result.has(record) == @has_record(record) }
+
+  // This repeats the code, so that `records_hide_changes` can use the order of the parts.
+  claim result
+    == equipment_records(@models, @ports) + cable_records(@peers) + setting_records(@settings)
   claim every record in result { record.kind.scope is :everyone }
   claim every record in result {
     every text in record.fields { @mentions(text) }
   }
 
-  devices = @models.map((name, model) => Record { kind: :device, fields: [name, model] })
-  ports = @ports.map(port => Record { kind: :port, fields: [port] })
-  cables =
-    @peers.filter_map((a, b) => if a < b { Record { kind: :cable, fields: [a, b] } } else { none })
-  settings =
-    @settings.map((slot, value) => Record { kind: :setting, fields: [slot.owner, slot.key, value] })
-  devices + ports + in_order(cables) + in_order(settings)
+  equipment_records(@models, @ports) + cable_records(@peers) + setting_records(@settings)
+}
+
+fn equipment_records(models: Map<Text, Text>, ports: Set<Text>) -> List<Record> {
+  claim every record: Record { result.has(record) == is_equipment_of(models, ports, record) }
+
+  devices = models.map((name, model) => Record { kind: :device, fields: [name, model] })
+  devices + ports.map(port => Record { kind: :port, fields: [port] })
+}
+
+fn cable_records(peers: Map<Text, Text>) -> List<Record> {
+  claim is_sorted(result)
+  claim every record: Record { result.has(record) == is_cable_of(peers, record) }
+
+  in_order(peers.filter_map((a, b) => if a < b {
+    Record { kind: :cable, fields: [a, b] }
+  } else {
+    none
+  }))
+}
+
+fn setting_records(settings: Map<Slot, Text>) -> List<Record> {
+  claim is_sorted(result)
+  claim every record: Record { result.has(record) == is_setting_of(settings, record) }
+
+  in_order(settings.map((slot, value) => Record {
+    kind: :setting,
+    fields: [slot.owner, slot.key, value],
+  }))
 }
 
 fn in_order(take records: List<Record>) -> List<Record> {

@@ -116,3 +116,47 @@ pub proof fn can_take_both(working: Network, first: [Change], second: [Change]) 
 
   claim working.can_take(first + second)
 }
+
+// The record is one of the network's devices, ports, cables or settings.
+pub spec fn Network.has_record(self, record: Record) -> Bool {
+  is_equipment_of(@models, @ports, record)
+    or is_cable_of(@peers, record)
+    or is_setting_of(@settings, record)
+}
+
+spec fn is_equipment_of(models: Map<Text, Text>, ports: Set<Text>, record: Record) -> Bool {
+  (record.kind is :device and models.get(record.fields[0]) == record.fields[1])
+    or (record.kind is :port and ports.has(record.fields[0]))
+}
+
+spec fn is_cable_of(peers: Map<Text, Text>, record: Record) -> Bool {
+  record.kind is :cable
+    and record.fields[0] < record.fields[1]
+    and peers.get(record.fields[0]) == record.fields[1]
+}
+
+spec fn is_setting_of(settings: Map<Slot, Text>, record: Record) -> Bool {
+  record.kind is :setting
+    and settings.get(Slot { owner: record.fields[0], key: record.fields[1] }) == record.fields[2]
+}
+
+spec fn is_sorted(records: [Record]) -> Bool {
+  records.strictly_sorted((a, b) => a.fields < b.fields)
+}
+
+// The records don't show which cables and settings were changed, or in what order.
+pub proof fn records_hide_changes(a: Network, b: Network) {
+  require identical(a.models, b.models) and identical(a.ports, b.ports)
+  require a.peers == b.peers and a.settings == b.settings
+
+  claim a.records() == b.records()
+
+  same_members_sorted(cable_records(a.peers), cable_records(b.peers), (x, y) => x.fields < y.fields)
+  prove cable_records(a.peers) == cable_records(b.peers)
+  prove equipment_records(a.models, a.ports) == equipment_records(b.models, b.ports)
+  same_members_sorted(
+    setting_records(a.settings),
+    setting_records(b.settings),
+    (x, y) => x.fields < y.fields,
+  )
+}
