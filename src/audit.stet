@@ -92,15 +92,14 @@ fn Auditor.inspect(self, bytes: [u8]) -> List<Finding> {
   if not strays.is_empty() { return strays.map(record => Finding.stray_record(record)) }
 
   planted = diagnosis.faults_in(student.lab, @master.lab) else return [:no_such_draw]
-  safe = @master.extras.filter(extra => extra.decision is :safe).map(extra => extra.section)
-  missing = safe.filter(section => not sections.has(section))
+  missing = handout.marked_safe(@master.extras).filter(section => not sections.has(section))
   if not missing.is_empty() {
     return missing.map(section => Finding.missing_section(section.tag))
   }
 
   // The checks above say what's wrong. This one decides, and leaves no room to hide anything, even
   // in the order of things or in how numbers are spelled.
-  if bytes == handout.encode(@master.lab, planted, safe) { [] } else { [:unusual_layout] }
+  if bytes == handout.copy_with(@master, planted) { [] } else { [:unusual_layout] }
 }
 
 fn Auditor.check_section(self, section: Section) -> Finding? {

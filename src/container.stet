@@ -79,6 +79,8 @@ pub fn encode(sections: [Section]) -> List<u8> {
 }
 
 pub fn decode(file: [u8]) -> List<Section> {
+  claim if succeeds { has_distinct_tags(result) }
+
   // No section is lost, added or changed on the way back.
   claim every sections: List<Section> {
     if file == file_bytes(sections) and has_distinct_tags(sections) {
@@ -91,6 +93,7 @@ pub fn decode(file: [u8]) -> List<Section> {
 }
 
 fn read_sections(file: [u8]) -> List<Section> {
+  claim if succeeds { has_distinct_tags(result) }
   claim every written: List<Section> {
     if file == file_bytes(written) and has_distinct_tags(written) { succeeds and result == written }
   }
@@ -103,7 +106,8 @@ fn read_sections(file: [u8]) -> List<Section> {
   var sections = List<Section>(), tags = Set<Tag>()
   count = input.varint_size()
   for at in 0..count {
-    invariant sections.size == at
+    invariant sections.size == at and has_distinct_tags(sections)
+    invariant every section in sections { tags.has(section.tag) }
     invariant every tag in tags {
       any section in sections { section.tag == tag }
     }

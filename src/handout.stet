@@ -1,13 +1,15 @@
 // Makes a student's file. It's written afresh from what a student may see, and not by removing
 // things from the master, so whatever isn't named here is left out.
+part handout_rules
+
 import ./container { Section, Tag }
 import ./draw { Draw }
 import ./extras { Extra }
 import ./lab { Fault, Lab }
 import ./lab_file { LabFile }
-import ./network { Network }
+import ./network { Change, Network, Slot }
 import ./pool { Pooled }
-import ./records { Record }
+import ./records { Kind, Record }
 
 // The instructor hasn't decided about these unknown sections.
 pub data Blocked { tags: List<Tag> }
@@ -18,11 +20,11 @@ pub fn Blocked.message(self) -> Text {
 
 pub fn student_file(master: LabFile, draw: Draw) -> List<u8> {
   claim fails == master.extras.any(extra => extra.decision is :undecided)
-  claim if succeeds {
-    result == encode(master.lab, draw.faults, safe_sections(master.extras))
-  }
+  claim if succeeds and can_plant(master.lab, draw.faults) { is_copy(result, master, draw.faults) }
+  claim if succeeds { result == copy_with(master, draw.faults) }
 
-  encode(master.lab, draw.faults, safe_sections(master.extras))
+  _ = safe_sections(master.extras)
+  copy_with(master, draw.faults)
 }
 
 // Not one byte of a student's file depends on the answers, or on the faults that weren't drawn.
@@ -63,47 +65,106 @@ pub fn safe_sections(extras: [Extra]) -> List<Section> {
     fail Blocked { tags: undecided.map(extra => extra.section.tag) }
   }
 
+  marked_safe(extras)
+}
+
+pub fn marked_safe(extras: [Extra]) -> List<Section> {
+  claim every section: Section {
+    result.has(section) == extras.has(Extra { section, decision: :safe })
+  }
+
+  claim if container.has_distinct_tags(extras.map(extra => extra.section)) {
+    container.has_distinct_tags(result)
+  }
+
   extras.filter(extra => extra.decision is :safe).map(extra => extra.section)
 }
 
-pub fn encode(lab: Lab, planted: [Fault], safe: [Section]) -> List<u8> {
-  // The file holds nothing else, so the claims on `contents` and `safe_sections` cover all of it.
-  claim result == container.encode(contents(lab, planted).sections() + safe)
+// Returns the file with these faults, leaving out any section that's undecided.
+pub fn copy_with(master: LabFile, planted: [Fault]) -> List<u8> {
+  claim if can_plant(master.lab, planted) { is_copy(result, master, planted) }
 
-  container.encode(contents(lab, planted).sections() + safe)
+  // This repeats the code, so that the lemmas can see what the file depends on.
+  claim result == encode(student_records(master.lab, planted), marked_safe(master.extras))
+
+  records = student_records(master.lab, planted)
+  safe = marked_safe(master.extras)
+  file = encode(records, safe)
+  prove if can_plant(master.lab, planted) {
+    has_students_parts(records, safe, master, planted) and stores(file, records, safe)
+  }
+
+  file
 }
 
-fn contents(lab: Lab, planted: [Fault]) -> Pooled {
-  claim every row in result.rows { row.kind.scope is :everyone }
-  claim every text in result.strings { is_for_student(lab, planted, text) }
+fn encode(records: List<Record>, others: List<Section>) -> List<u8> {
+  claim if container.has_distinct_tags(others)
+      and every section in others { not extras.is_known(section.tag) } {
+    stores(result, records, others)
+  }
 
-  pool.pack(student_records(lab, planted))
-}
+  pooled = pool.pack(records)
+  sections = pooled.sections() + others
+  prove if container.has_distinct_tags(others)
+      and every section in others { not extras.is_known(section.tag) } {
+    is_layout_of(pooled, sections, records, others)
+  }
 
-spec fn is_for_student(lab: Lab, planted: [Fault], text: Text) -> Bool {
-  text == lab.title
-    or lab.tasks.has(text)
-    or lab.hints.has(text)
-    or (any fault in planted { fault.hints.has(text) })
-    or faulty_network(lab.network, planted).mentions(text)
+  container.encode(sections)
 }
 
 // A fault's hints become plain ones, which don't name it.
 fn student_records(lab: Lab, planted: [Fault]) -> List<Record> {
-  claim every record in result { record.kind.scope is :everyone }
-  claim every record in result {
-    every text in record.fields { is_for_student(lab, planted, text) }
+  claim if lab.is_sound() and can_plant(lab, planted) {
+    every record: Record { result.has(record) == is_for_student(lab, planted, record) }
   }
 
-  title: List<Record> = [Record { kind: :title, fields: [lab.title] }]
-  tasks = lab.tasks.map(task => Record { kind: :task, fields: [task] })
-  hints = lab.hints + planted.flat_map(fault => fault.hints)
-  title
-    + tasks
+  text_records(:title, [lab.title])
+    + text_records(:task, lab.tasks)
     + faulty_network(lab.network, planted).records()
-    + hints.map(hint => Record { kind: :hint, fields: [hint] })
+    + text_records(:hint, lab.hints + hints_of(planted))
+}
+
+fn text_records(kind: Kind, texts: [Text]) -> List<Record> {
+  require kind.field_count == 1
+  claim every record: Record {
+    result.has(record) == (record.kind == kind and texts.has(record.fields[0]))
+  }
+
+  texts.map(text => Record { kind, fields: [text] })
+}
+
+fn hints_of(planted: [Fault]) -> List<Text> {
+  claim every text: Text {
+    result.has(text) == any fault in planted { fault.hints.has(text) }
+  }
+
+  planted.flat_map(fault => fault.hints)
 }
 
 fn faulty_network(working: Network, planted: [Fault]) -> Network {
-  working.changed_by(planted.flat_map(fault => fault.changes))
+  claim identical(result.models, working.models) and identical(result.ports, working.ports)
+
+  // It has each fault, which the working network hasn't, and it differs in nothing else.
+  claim if working.has_whole_cables()
+      and draw.is_allowed(planted)
+      and every fault in planted { working.can_take(fault.changes) } {
+    result.is_changed(working, changes_of(planted))
+      and result.has_whole_cables()
+      and every change in changes_of(planted) { result.has(change) and not working.has(change) }
+  }
+
+  faulty = working.changed_by(planted.flat_map(fault => fault.changes))
+  prove if working.has_whole_cables()
+      and draw.is_allowed(planted)
+      and every fault in planted { working.can_take(fault.changes) } {
+    faulty.is_changed(working, changes_of(planted))
+      and faulty.has_whole_cables()
+      and every change in changes_of(planted) { faulty.has(change) and not working.has(change) }
+  } by {
+    can_take_all(working, planted)
+    network.every_change_shows(working, changes_of(planted), faulty)
+  }
+
+  faulty
 }

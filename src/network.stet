@@ -105,6 +105,7 @@ pub fn Network.shows(self, change: Change) -> Bool {
 
 // Returns the network with these changes made.
 pub fn Network.changed_by(self, changes: [Change]) -> Network {
+  claim identical(result.models, @models) and identical(result.ports, @ports)
   claim if is_in_order(changes) { result.is_changed(self, changes) }
 
   var network = copy self

@@ -66,13 +66,13 @@ pub spec fn Network.is_changed(self, working: Network, changes: [Change]) -> Boo
     and (every a: Text, b: Text { (@peers.get(a) == b) == leaves_cable(working, changes, a, b) })
 }
 
-spec fn leaves_setting(working: Network, changes: [Change], slot: Slot, value: Text) -> Bool {
+pub spec fn leaves_setting(working: Network, changes: [Change], slot: Slot, value: Text) -> Bool {
   changes.has(:set(slot, value))
     or (working.settings.get(slot) == value
       and every change in changes { not change.touches_slot(slot) })
 }
 
-spec fn leaves_cable(working: Network, changes: [Change], a: Text, b: Text) -> Bool {
+pub spec fn leaves_cable(working: Network, changes: [Change], a: Text, b: Text) -> Bool {
   changes.has(:plug(a, b))
     or changes.has(:plug(b, a))
     or (working.peers.get(a) == b and every change in changes { not change.touches_port(a) })
