@@ -41,8 +41,26 @@ pub proof fn answers_leave_no_trace(master: LabFile, other: LabFile, draw: Draw)
   claim student_file(master, draw) == student_file(other, draw)
 }
 
+// Two students whose faults leave the same network and the same hints get the same bytes. So a file
+// doesn't show which faults were planted, or even how many.
+pub proof fn faults_leave_no_trace(master: LabFile, first: [Fault], second: [Fault]) {
+  require faulty_network(master.lab.network, first) == faulty_network(master.lab.network, second)
+  require hints_of(first) == hints_of(second)
+
+  claim copy_with(master, first) == copy_with(master, second)
+
+  network.records_hide_changes(
+    faulty_network(master.lab.network, first),
+    faulty_network(master.lab.network, second),
+  )
+}
+
 // Returns true for a lab file, from any master, that has none of the instructor's sections.
 pub fn looks_like_student_file(bytes: [u8]) -> Bool {
+  claim every master: LabFile, planted: List<Fault> {
+    if is_copy(bytes, master, planted) { result }
+  }
+
   sections = container.decode(bytes) catch _ { return false }
   not sections.any(section => extras.is_instructors(section.tag))
 }
@@ -119,10 +137,17 @@ fn student_records(lab: Lab, planted: [Fault]) -> List<Record> {
     every record: Record { result.has(record) == is_for_student(lab, planted, record) }
   }
 
+  // This repeats the code, so that the lemmas can see what the records depend on.
+  claim result == with_texts(lab, faulty_network(lab.network, planted).records(), hints_of(planted))
+
+  with_texts(lab, faulty_network(lab.network, planted).records(), hints_of(planted))
+}
+
+fn with_texts(lab: Lab, network_records: [Record], fault_hints: [Text]) -> List<Record> {
   text_records(:title, [lab.title])
     + text_records(:task, lab.tasks)
-    + faulty_network(lab.network, planted).records()
-    + text_records(:hint, lab.hints + hints_of(planted))
+    + network_records
+    + text_records(:hint, lab.hints + fault_hints)
 }
 
 fn text_records(kind: Kind, texts: [Text]) -> List<Record> {

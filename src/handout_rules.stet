@@ -77,6 +77,104 @@ spec fn is_layout_of(
     }
 }
 
+// Whoever opens a copy finds no section that's the instructor's or isn't marked safe, and no string
+// that only the answers, the faults' names or other faults use.
+pub proof fn a_copy_has_no_leftover(file: [u8], master: LabFile, planted: [Fault]) {
+  require can_plant(master.lab, planted) and is_copy(file, master, planted)
+
+  claim every section in container.decode(file) { is_students_section(master, section) }
+  claim every text in pool.from_sections(container.decode(file)).strings {
+    is_students_text(master.records, planted, text)
+  }
+
+  prove every records: List<Record>, others: List<Section>, pooled: Pooled, sections: List<Section> {
+    if has_students_parts(records, others, master, planted)
+        and is_layout_of(pooled, sections, records, others) {
+      (every section in sections { is_students_section(master, section) })
+        and every text in pooled.strings { is_students_text(master.records, planted, text) }
+    }
+  } by {
+    prove every record in records { record.kind.scope is :everyone }
+    prove every record in records {
+      every text in record.fields { is_students_text(master.records, planted, text) }
+    } by {
+      texts_have_sources(master, planted, record)
+    }
+  }
+}
+
+spec fn is_students_section(master: LabFile, section: Section) -> Bool {
+  section.tag is "STRS" | "TITL" | "TASK" | "DEVS" | "PORT" | "CABL" | "SETS" | "HINT"
+    or master.extras.has(Extra { section, decision: :safe })
+}
+
+spec fn is_students_text(sources: [Record], planted: [Fault], text: Text) -> Bool {
+  any source in sources { gives_student(source, planted, text) }
+}
+
+// This record of the master is a reason for a student with these faults to have the text.
+spec fn gives_student(source: Record, planted: [Fault], text: Text) -> Bool {
+  match source.kind {
+    :title | :task | :device | :port | :cable | :setting | :hint => source.fields.has(text)
+    :fault_set | :fault_plug | :fault_hint => source.fields[1..].has(text)
+      and any fault in planted { fault.name == source.fields[0] }
+    else => false
+  }
+}
+
+proof fn texts_have_sources(master: LabFile, planted: [Fault], record: Record) {
+  require can_plant(master.lab, planted) and is_for_student(master.lab, planted, record)
+
+  claim every text in record.fields { is_students_text(master.records, planted, text) }
+
+  fields = record.fields
+  if master.lab.says(record) {
+    said_texts_have_sources(master, planted, record)
+  } else {
+    prove every fault in planted { master.lab.faults.get(fault.name) == fault }
+    prove every fault in planted {
+      if gives_record(fault, record) {
+        every text in fields { is_students_text(master.records, planted, text) }
+      }
+    } by {
+      source = fault_record(fault, record)
+      prove master.lab.says(source)
+      prove every text in fields { gives_student(source, planted, text) }
+      said_texts_have_sources(master, planted, source)
+    }
+
+    prove any fault in planted { gives_record(fault, record) }
+  }
+}
+
+spec fn gives_record(fault: Fault, record: Record) -> Bool {
+  record.kind is :setting | :cable | :hint and fault.says(fault_record(fault, record))
+}
+
+// The record by which a fault would give a student this one.
+spec fn fault_record(fault: Fault, record: Record) -> Record {
+  fields = record.fields
+  match record.kind {
+    :setting => Record { kind: :fault_set, fields: [fault.name, fields[0], fields[1], fields[2]] }
+    :cable if fault.changes.has(:plug(fields[0], fields[1])) => Record {
+      kind: :fault_plug,
+      fields: [fault.name, fields[0], fields[1]],
+    }
+    :cable => Record { kind: :fault_plug, fields: [fault.name, fields[1], fields[0]] }
+    else => Record { kind: :fault_hint, fields: [fault.name, fields[0]] }
+  }
+}
+
+proof fn said_texts_have_sources(master: LabFile, planted: [Fault], said: Record) {
+  require master.lab.says(said)
+
+  claim every text: Text {
+    if gives_student(said, planted, text) { is_students_text(master.records, planted, text) }
+  }
+
+  prove any source in master.records { lab.means_same(source, said) }
+}
+
 proof fn can_take_all(working: Network, planted: [Fault]) {
   require draw.is_allowed(planted) and every fault in planted { working.can_take(fault.changes) }
 
