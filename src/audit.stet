@@ -4,6 +4,7 @@ import ./container { Section, Tag }
 import ./diagnosis
 import ./extras { Extra }
 import ./handout
+import ./lab { Fault }
 import ./lab_file { LabFile }
 import ./listing { quoted }
 import ./network { Network }
@@ -45,22 +46,70 @@ pub fn Finding.message(self) -> Text {
 
 // What a master allows, worked out once for any number of copies.
 pub type Auditor {
-  master: read LabFile,
+  pub readonly master: read LabFile,
   public_texts: Set<Text>,  // those that some student could get
   secret_answers: Set<Text>,
 }
+  claim every answer in @master.lab.answers {
+    if is_secret(@master, answer.text) { @secret_answers.has(answer.text) }
+  }
+
+// No student gets this text, whatever their faults.
+spec fn is_secret(master: LabFile, text: Text) -> Bool {
+  text.size > 0 and every record in master.records { not may_give(record, text) }
+}
+
+spec fn may_give(record: Record, text: Text) -> Bool {
+  (record.kind.scope is :everyone and record.fields.has(text))
+    or (record.kind is :fault_set | :fault_plug | :fault_hint and record.fields[1..].has(text))
+}
+
+// It's a student's file for some faults that the master allows together, and no section in it
+// quotes a secret answer.
+spec fn is_clean(bytes: [u8], master: LabFile) -> Bool {
+  (any planted: List<Fault> {
+    handout.can_plant(master.lab, planted) and handout.is_copy(bytes, master, planted)
+  })
+    and every extra in master.extras {
+      if extra.decision is :safe { keeps_secrets(extra.section, master) }
+    }
+}
+
+spec fn keeps_secrets(section: Section, master: LabFile) -> Bool {
+  every answer in master.lab.answers {
+    not (is_secret(master, answer.text) and section.body.contains(answer.text))
+  }
+}
 
 pub fn Auditor.new(master: LabFile) -> Auditor {
-  public_texts =
-    Set.of(master.records.filter_map(as_student_sees).flat_map(record => record.fields))
+  claim identical(result.master, master)
+
+  public_texts = texts_students_see(master.records)
   answers = master.lab.answers.map(answer => answer.text)
   secret_answers =
     Set.of(answers.filter(text => not text.is_empty() and not public_texts.has(text)))
   Auditor { master, public_texts, secret_answers }
 }
 
+fn texts_students_see(sources: [Record]) -> Set<Text> {
+  claim every text in result {
+    any record in sources { may_give(record, text) }
+  }
+
+  var texts = Set<Text>()
+  for record in sources {
+    if as_student_sees(record) is some(seen) { texts.extend(seen.fields) }
+  }
+
+  texts
+}
+
 // Returns what one of the master's records becomes in a copy, or none if no copy has it.
 fn as_student_sees(record: Record) -> Record? {
+  claim if result is some(seen) {
+    every text in seen.fields { may_give(record, text) }
+  }
+
   fields = record.fields
   match record.kind {
     :title | :task | :device | :port | :setting | :hint => record
@@ -74,14 +123,19 @@ fn as_student_sees(record: Record) -> Record? {
 
 // Returns nothing if the copy is clean.
 pub fn Auditor.findings(self, bytes: [u8]) -> List<Finding> {
+  claim if result.is_empty() { is_clean(bytes, @master) }
+
   @inspect(bytes) catch reason { [:unreadable(reason)] }
 }
 
 fn Auditor.inspect(self, bytes: [u8]) -> List<Finding> {
+  claim if succeeds and result.is_empty() { is_clean(bytes, @master) }
+
   sections = container.decode(bytes)
   pooled = pool.from_sections(sections)
   found = sections.filter_map(section => @check_section(section)) + @check_strings(pooled)
   if not found.is_empty() { return found }
+  prove every section in sections { @check_section(section) is none }
 
   // This keeps a small file from unpacking into a huge one, by using a long string many times.
   if pooled.rows.size > @master.records.size { return [:too_many_records] }
@@ -97,12 +151,20 @@ fn Auditor.inspect(self, bytes: [u8]) -> List<Finding> {
     return missing.map(section => Finding.missing_section(section.tag))
   }
 
+  prove every extra in @master.extras {
+    if extra.decision is :safe { keeps_secrets(extra.section, @master) }
+  } by {
+    prove sections.has(extra.section)
+  }
+
   // The checks above say what's wrong. This one decides, and leaves no room to hide anything, even
   // in the order of things or in how numbers are spelled.
   if bytes == handout.copy_with(@master, planted) { [] } else { [:unusual_layout] }
 }
 
 fn Auditor.check_section(self, section: Section) -> Finding? {
+  claim if result is none and not extras.is_known(section.tag) { keeps_secrets(section, @master) }
+
   tag = section.tag
   if extras.is_instructors(tag) { return :instructor_section(tag) }
   if extras.is_known(tag) { return none }

@@ -1,8 +1,7 @@
 // Works out which of a master's faults a copy was given, from its network and its hints alone.
 //
 // It takes a search, since two faults may make the same change, and one may do the work of two
-// others. The audit only takes the answer as advice, and compares the copy with the file that those
-// faults would make.
+// others. The audit goes on to compare the copy with the file that those faults would make.
 import ./draw
 import ./lab { Fault, Lab }
 import ./network { Change }
@@ -14,12 +13,16 @@ data Suspect { fault: read Fault, clues: List<Clue> }
 
 // Returns faults that can be drawn together and would make this copy, in the order of its hints.
 pub fn faults_in(student: Lab, master: Lab) -> List<Fault>? {
+  claim if result is some(faults) { draw.are_allowed_from(master.faults.values(), faults) }
+
   if student.hints.first_items(master.hints.size) != master.hints { return none }
   hints = student.hints[master.hints.size..]
   unexplained = counted(clues(master.network.changes_to(student.network), hints))
 
   var suspects = List<Suspect>()
   for _, fault in master.faults {
+    invariant every suspect in suspects { master.faults.values().has(suspect.fault) }
+
     suspect = Suspect { fault, clues: clues(fault.changes, fault.hints) }
     if suspect.fits(unexplained) { suspects.push(suspect) }
   }
@@ -46,9 +49,19 @@ type Inquiry { hints: [Text], unexplained: Map<Clue, Int>, chosen: List<Fault> =
 
 // Explains the rest of the clues by the suspects whose positions are in `open`.
 fn Inquiry.solve(edit self, suspects: [Suspect], take open: List<Size>) -> List<Fault>? {
+  proved require draw.is_allowed(@chosen) and can_join(@chosen, suspects, open)
+  claim if result is none { @chosen == old @chosen }
+  claim if result is some(faults) {
+    draw.is_allowed(faults) and every fault in faults {
+      (old @chosen).has(fault) or any suspect in suspects { suspect.fault == fault }
+    }
+  }
+
   if @unexplained.all((_, count) => count == 0) { return in_order_of(@hints, @chosen) }
 
   while @next_to_try(suspects, open) is some(tried) {
+    invariant @chosen == old @chosen and can_join(@chosen, suspects, open)
+
     open.retain(at => at != tried)
     suspect = suspects[tried]
     @chosen.push(suspect.fault)
@@ -66,9 +79,17 @@ fn Inquiry.solve(edit self, suspects: [Suspect], take open: List<Size>) -> List<
   none
 }
 
+spec fn can_join(chosen: [Fault], suspects: [Suspect], open: [Size]) -> Bool {
+  every at in open {
+    at < suspects.size and every fault in chosen { draw.go_together(fault, suspects[at].fault) }
+  }
+}
+
 // Returns a suspect for the clue that has the fewest to spare, or none if a clue has too few. So
 // what's certain is settled first, and most copies need no guess at all.
 fn Inquiry.next_to_try(self, suspects: [Suspect], open: [Size]) -> Size? {
+  claim if result is some(at) { open.has(at) }
+
   var spare = Map<Clue, Int>()
   for clue, count in @unexplained {
     if count > 0 { spare[clue] = -count }
@@ -86,11 +107,19 @@ fn Inquiry.next_to_try(self, suspects: [Suspect], open: [Size]) -> Size? {
 
 // Returns the faults in an order that gives these hints, each fault's together.
 fn in_order_of(hints: [Text], faults: [Fault]) -> List<Fault>? {
+  claim if result is some(ordered) and draw.is_allowed(faults) {
+    draw.are_allowed_from(faults, ordered)
+  }
+
   order = try run_order(hints, faults, List.filled_by(faults.size, at => Size(at)))
   order.map(at => copy faults[at])
 }
 
 fn run_order(hints: [Text], faults: [Fault], left: [Size]) -> List<Size>? {
+  claim if result is some(order) {
+    (every at in order { left.has(at) }) and if has_no_repeats(left) { has_no_repeats(order) }
+  }
+
   if hints.is_empty() { return copy left }
 
   var tried = Set<List<Text>>()
@@ -103,4 +132,10 @@ fn run_order(hints: [Text], faults: [Fault], left: [Size]) -> List<Size>? {
   }
 
   none
+}
+
+spec fn has_no_repeats(positions: [Size]) -> Bool {
+  every j in 0..positions.size {
+    every i in 0..j { positions[i] != positions[j] }
+  }
 }

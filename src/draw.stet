@@ -27,11 +27,12 @@ pub spec fn is_allowed(faults: [Fault]) -> Bool {
   }
 }
 
-// They're some of the deck's faults, are allowed together, and add up to exactly the points.
+pub spec fn are_allowed_from(deck: [Fault], faults: [Fault]) -> Bool {
+  is_allowed(faults) and every fault in faults { deck.has(fault) }
+}
+
 pub spec fn is_draw_from(deck: [Fault], faults: [Fault], points: Int) -> Bool {
-  (every fault in faults { deck.has(fault) })
-    and is_allowed(faults)
-    and faults.sum(fault => fault.points) == points
+  are_allowed_from(deck, faults) and faults.sum(fault => fault.points) == points
 }
 
 spec fn collide(a: Fault, b: Fault) -> Bool {
@@ -40,7 +41,7 @@ spec fn collide(a: Fault, b: Fault) -> Bool {
   }
 }
 
-spec fn go_together(a: Fault, b: Fault) -> Bool {
+pub spec fn go_together(a: Fault, b: Fault) -> Bool {
   a.name != b.name
     and not a.avoids.has(b.name)
     and not b.avoids.has(a.name)

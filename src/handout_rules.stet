@@ -4,7 +4,7 @@ part of handout
 
 // They're the lab's own faults, and are allowed together.
 pub spec fn can_plant(lab: Lab, planted: [Fault]) -> Bool {
-  draw.is_allowed(planted) and every fault in planted { lab.faults.values().has(fault) }
+  draw.are_allowed_from(lab.faults.values(), planted)
 }
 
 // The file holds the records for a student with these faults, the safe sections, and nothing else.
