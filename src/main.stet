@@ -12,6 +12,7 @@ import ./draw { Deck, Draw }
 import ./extras { Decision }
 import ./handout
 import ./key
+import ./lab { Fault }
 import ./lab_file { LabFile }
 import ./listing
 import ./roster
@@ -108,6 +109,20 @@ fn mark(master: cli.File, tag: Str, decision: Decision) {
 }
 
 fn export(master_file: cli.File, options: Export) {
+  // Each file that's written is a copy of the master that was read, at the points that were asked.
+  claim before add_file(_, _, file) {
+    any parse_lab(from, _) returned master {
+      from == master_file and is_assignment(file, master, options.points)
+    }
+  }
+
+  // The key is saved only after both checks of its place have passed.
+  claim before save_key(file, _) {
+    file == options.key
+      and io.is_within(options.key.path(), options.out.path()) returned false
+      and student_file_near(key_file: options.key.path()) returned none
+  }
+
   master_bytes = io.read(master_file.path())
   master = parse_lab(master_file, master_bytes)
   warn_of_quoted_answers(master, handout.safe_sections(master.extras))
@@ -121,6 +136,8 @@ fn export(master_file: cli.File, options: Export) {
 
   // The folder appears whole or not at all, and only once the key has been saved.
   file_trees.save_tree_with(out, folder_options, folder => {
+    claim if succeeds { save_key returned _ }
+
     // From here on, other exports to this folder are kept out. One may have just finished, though,
     // and then this one mustn't leave a key to files that nobody has.
     if io.exists(out) { fail io.error(out, :exists) }
@@ -129,7 +146,7 @@ fn export(master_file: cli.File, options: Export) {
     for student, draw in draws {
       name = roster.file_name(student)
       file = handout.student_file(master, draw)
-      folder.add_file(name, add => add(file))
+      add_file(edit folder, name, file)
       key_text.add(key.entry(master.lab, name, file, draw))
     }
 
@@ -137,6 +154,21 @@ fn export(master_file: cli.File, options: Export) {
   })
 
   Console.print("Wrote {draws.size.with_noun("student file", "student files")} and the key.")
+}
+
+spec fn is_assignment(file: [u8], master: LabFile, points: Int) -> Bool {
+  (every extra in master.extras { extra.decision is not :undecided }) and any planted: List<Fault> {
+    draw.is_draw_from(master.lab.faults.values(), planted, points)
+      and handout.is_copy(file, master, planted)
+  }
+}
+
+// Nothing else may add to the students' folder, or the claims on `export` wouldn't cover it.
+claim never uses file_trees.TreeWriter.add_file except [add_file]
+claim never uses add_file except [export]
+
+fn add_file(edit folder: file_trees.TreeWriter, name: Str, file: [u8]) {
+  folder.add_file(name, add => add(file))
 }
 
 // Returns a student's file that's in the key's folder, or in one above it. The search ends below a
@@ -201,6 +233,17 @@ fn read_roster(file: cli.File) -> List<Text> {
 }
 
 fn draw_for_class(master: LabFile, students: [Text], options: Export) -> Map<Text, Draw> {
+  claim if succeeds {
+    (every student in students { result.has(student) }) and every _, drawn in result {
+      draw.is_draw_from(master.lab.faults.values(), drawn.faults, options.points)
+    }
+  }
+
+  // An export is refused for its points only if no allowed faults make them.
+  claim every faults: List<Fault> {
+    if draw.is_draw_from(master.lab.faults.values(), faults, options.points) { succeeds }
+  }
+
   var deck = Deck.new(master.lab.faults.values()), draws = Map<Text, Draw>()
   for student in students {
     draws[student] = deck.draw(options.points, options.seed, student) else {
