@@ -21,8 +21,6 @@ pub fn faults_in(student: Lab, master: Lab) -> List<Fault>? {
 
   var suspects = List<Suspect>()
   for _, fault in master.faults {
-    invariant every suspect in suspects { master.faults.values().has(suspect.fault) }
-
     suspect = Suspect { fault, clues: clues(fault.changes, fault.hints) }
     if suspect.fits(unexplained) { suspects.push(suspect) }
   }

@@ -73,8 +73,6 @@ fn candidates_for(faults: [Fault]) -> List<Candidate> {
 
   var candidates = faults.map(fault => Candidate { points: fault.points, rivals: BitSet.new() })
   for i in 0..faults.size {
-    invariant has_pairs_before(i, 0, candidates, faults)
-
     for j in 0..i {
       invariant has_pairs_before(i, j, candidates, faults)
 

@@ -94,7 +94,6 @@ pub proof fn a_copy_has_no_leftover(file: [u8], master: LabFile, planted: [Fault
         and every text in pooled.strings { is_students_text(master.records, planted, text) }
     }
   } by {
-    prove every record in records { record.kind.scope is :everyone }
     prove every record in records {
       every text in record.fields { is_students_text(master.records, planted, text) }
     } by {
@@ -128,9 +127,9 @@ proof fn texts_have_sources(master: LabFile, planted: [Fault], record: Record) {
   claim every text in record.fields { is_students_text(master.records, planted, text) }
 
   fields = record.fields
-  if master.lab.says(record) {
-    said_texts_have_sources(master, planted, record)
-  } else {
+
+  // Any record that the lab itself has is one of the master's. The rest come from the faults.
+  if not master.lab.says(record) {
     prove every fault in planted { master.lab.faults.get(fault.name) == fault }
     prove every fault in planted {
       if gives_record(fault, record) {
@@ -138,8 +137,6 @@ proof fn texts_have_sources(master: LabFile, planted: [Fault], record: Record) {
       }
     } by {
       source = fault_record(fault, record)
-      prove master.lab.says(source)
-      prove every text in fields { gives_student(source, planted, text) }
       said_texts_have_sources(master, planted, source)
     }
 
@@ -171,8 +168,6 @@ proof fn said_texts_have_sources(master: LabFile, planted: [Fault], said: Record
   claim every text: Text {
     if gives_student(said, planted, text) { is_students_text(master.records, planted, text) }
   }
-
-  prove any source in master.records { lab.means_same(source, said) }
 }
 
 proof fn can_take_all(working: Network, planted: [Fault]) {

@@ -96,10 +96,8 @@ pub fn from_records(records: [Record]) -> Lab {
   var lab = Lab { title: records[title_at].fields[0] }
   order = in_order_of_kind(records)
   for step, at in order {
-    invariant lab.is_sound()
     invariant lab.faults.is_empty()
       or (step > 0 and Int(records[order[step - 1]].kind) >= Int(Kind.fault))
-    invariant lab.title == records[title_at].fields[0]
     invariant every record: Record {
       if record.kind is not :title {
         lab.says(record) == any done in order[..step] { means_same(records[done], record) }

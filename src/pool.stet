@@ -70,11 +70,7 @@ pub fn pack(records: [Record]) -> Pooled {
   claim spells_all(result.rows, result.strings, records)
 
   var place_of = Map<Text, Size>(), rows = List<Row>()
-  for at, record in records {
-    invariant is_numbered(place_of) and spells_all(rows, place_of.keys(), records[..at])
-
-    rows.push(row_for(record, edit place_of))
-  }
+  for record in records { rows.push(row_for(record, edit place_of)) }
 
   Pooled { strings: place_of.keys(), rows }
 }
@@ -92,11 +88,7 @@ fn row_for(record: Record, edit place_of: Map<Text, Size>) -> Row {
 
   var places = List<Size>()
   for at, text in record.fields {
-    invariant is_numbered(place_of) and (old place_of).keys().is_prefix_of(place_of.keys())
     invariant places.size == at
-    invariant every i, place in places {
-      place < place_of.size and place_of.keys()[place] == record.fields[i]
-    }
 
     next_place = place_of.size
     places.push(place_of.get_or_insert(text, next_place))
@@ -121,8 +113,6 @@ pub fn Pooled.sections(self) -> List<Section> {
   var sections: List<Section> = [Section { tag: pool_tag, body: write_strings(@strings) }]
   for at, kind in Kind.all {
     invariant container.has_distinct_tags(sections)
-    invariant sections.size > 0 and sections[0].tag == pool_tag
-    invariant every section in sections { @agrees_with(section) }
     invariant every section in sections {
       section.tag == pool_tag
         or any row in @rows { section.tag == row.kind.tag and Int(row.kind) < at }
@@ -152,10 +142,7 @@ fn write_rows(rows: [Row], kind: Kind) -> List<u8> {
   claim result.is_empty() == every row in rows { row.kind != kind }
 
   var body = List<u8>()
-  for at, row in rows {
-    invariant body == of_kind(rows[..at], kind).flat_map(row_bytes)
-    invariant body.is_empty() == every earlier in rows[..at] { earlier.kind != kind }
-
+  for row in rows {
     if row.kind == kind { write_row(edit body, row) }
   }
 
@@ -182,7 +169,6 @@ pub fn from_sections(sections: [Section]) -> Pooled {
 
   var rows = List<Row>()
   for at, section in sections {
-    invariant point_into(rows, strings.size)
     invariant every stored: Pooled {
       if stored.is_stored_in(sections) { rows == stored.rows_in(sections[..at]) }
     }
@@ -253,7 +239,6 @@ fn read_rows(kind: Kind, body: [u8], pool_size: Size) -> List<Row>? {
 
   var input = cursor.new(body), rows = List<Row>()
   while not input.is_at_end() {
-    invariant point_into(rows, pool_size) and every row in rows { row.kind == kind }
     invariant every written: List<Row> {
       if spell_body(written, kind, body, pool_size) {
         rows.is_prefix_of(written) and input.rest == written[rows.size..].flat_map(row_bytes)

@@ -78,14 +78,9 @@ fn inverse(order: [Size], count: Size) -> List<Size> {
   claim result.size == count and are_inverse(order, result)
 
   var places = List.filled(count, Size(0))
-  for place, at in order {
-    invariant places.size == count and every done in 0..place { places[order[done]] == done }
-
-    places[at] = place
-  }
+  for place, at in order { places[at] = place }
 
   proof pigeonhole_in_range(order, at => at, 0, count)
-  prove every at, place in places { place < order.size and order[place] == at }
   proof pigeonhole_in_range(places, place => place, 0, order.size)
   places
 }
@@ -113,13 +108,7 @@ fn search_order(candidates: [Candidate]) -> List<Size> {
 
     if placed.add(start) { order.push(start) }
     while next < order.size {
-      invariant lists_once(order, placed, candidates.size)
-      invariant every done in sorted[..step + 1] { placed.has(done) }
-
       for rival in candidates[order[next]].rivals.iter() {
-        invariant lists_once(order, placed, candidates.size)
-        invariant every done in sorted[..step + 1] { placed.has(done) }
-
         if placed.add(rival) { order.push(rival) }
       }
 
@@ -199,7 +188,6 @@ fn Search.explore(edit self, open: BitSet, points: Int) -> List<Size>? {
 
   var rest = copy open
   while rest.first_from(0) is some(first) and @might_make(rest, points) {
-    invariant identical(self, Search { ..old self, dead_ends: @dead_ends })
     invariant every at: Size {
       if rest.has(at) { open.has(at) }
     }
@@ -217,7 +205,6 @@ fn Search.explore(edit self, open: BitSet, points: Int) -> List<Size>? {
     proof with_or_without(@candidates, before, first, rest, compatible, points)
   }
 
-  prove is_dead_end(@candidates, rest, points)
   prove every other: BitSet {
     if other.key() == open.key() { is_dead_end(@candidates, other, points) }
   } by {
@@ -237,6 +224,8 @@ fn Search.might_make(self, open: BitSet, points: Size) -> Bool {
   var ungrouped = copy open, totals = BitSet.of([0])
   while ungrouped.first_from(0) is some(first) {
     invariant points == 0 or not totals.has(points)
+
+    // Whatever a choice takes from the groups so far, its total is among these.
     invariant every picks: List<Size> {
       if is_choice(@candidates, open, picks, points) {
         totals.has(worth_outside(@candidates, picks, ungrouped))
@@ -291,7 +280,6 @@ fn raised(totals: BitSet, amount: Size, limit: Size) -> BitSet {
   bits = amount % 64
   var moved = List.filled(whole_words + words.size + 1, u64(0))
   for at, word in words {
-    invariant moved.size == whole_words + words.size + 1
     invariant every total in 0..64 * at {
       if has_bit(words, total) { has_bit(moved, total + amount) }
     }

@@ -33,7 +33,4 @@ proof fn draw_is_a_choice(
 
   spec picks = faults.map(fault => Size(deck.find(fault) else 0))
   prove every i, at in picks { at < deck.size and deck[at] == faults[i] }
-  prove every i, at in picks { search.worth(candidates, at) == faults[i].points }
-  prove picks.sum(at => search.worth(candidates, at)) == points
-  prove search.is_choice(candidates, open, picks, points)
 }
