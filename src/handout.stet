@@ -143,7 +143,7 @@ fn student_records(lab: Lab, planted: [Fault]) -> List<Record> {
   with_texts(lab, faulty_network(lab.network, planted).records(), hints_of(planted))
 }
 
-fn with_texts(lab: Lab, network_records: [Record], fault_hints: [Text]) -> List<Record> {
+fn with_texts(lab: Lab, take network_records: List<Record>, fault_hints: [Text]) -> List<Record> {
   text_records(:title, [lab.title])
     + text_records(:task, lab.tasks)
     + network_records

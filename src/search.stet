@@ -140,7 +140,7 @@ pub fn Search.first_choice(edit self, order: [Size], points: Size) -> List<Size>
       }
     }
 
-    if not open.remove(at) { continue }
+    if not open.remove(at) or @given[at].points > left { continue }
     var still_open = copy open
     still_open.remove_all(@given[at].rivals)
     still_left = left - @given[at].points
