@@ -108,7 +108,9 @@ pub fn Deck.draw(edit self, points: Size, seed: Str, student: Str) -> Draw? {
   }
 
   picks = try found
-  Draw { points, faults: picks.map(at => copy @faults[at]) }
+  faults = picks.map(at => copy @faults[at])
+  proof choice_is_a_draw(@search.given, @faults, BitSet.of(order), picks, faults, points)
+  Draw { points, faults }
 }
 
 // A student's numbers come from their own name, so the rest of the roster makes no difference.

@@ -34,3 +34,18 @@ proof fn draw_is_a_choice(
   spec picks = faults.map(fault => Size(deck.find(fault) else 0))
   prove every i, at in picks { at < deck.size and deck[at] == faults[i] }
 }
+
+// The prover can do without this, but then takes many times as long over `Deck.draw`.
+proof fn choice_is_a_draw(
+  candidates: [Candidate],
+  deck: [Fault],
+  open: BitSet,
+  picks: [Size],
+  faults: [Fault],
+  points: Int,
+) {
+  require describe(candidates, deck) and search.is_choice(candidates, open, picks, points)
+  require faults.size == picks.size and every i, at in picks { faults[i] == deck[at] }
+
+  claim is_draw_from(deck, faults, points)
+}
