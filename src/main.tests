@@ -130,6 +130,15 @@ test "export writes each student's faults, and a key that matches" with scenario
   })
 }
 
+// The example has every kind of record. If two kinds swapped tags, the proofs would still hold, and
+// an older master's answers could be read as hints.
+test "the example's master has the same bytes in every release" with scenarios {
+  with_master(() => {
+    expect codec.hex(sha256.sha256(contents("master.lab")))
+      == "224efef1d3a75e04a0eed4df8349f2f2b043a13de9ab9a22b1b966b847697674"
+  })
+}
+
 // If this changes, an instructor can't make a lost file again from its master and its seed.
 test "the example's export has the same bytes in every release" with scenarios {
   with_master(() => {
