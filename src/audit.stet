@@ -125,11 +125,23 @@ fn as_student_sees(record: Record) -> Record? {
 pub fn Auditor.findings(self, bytes: [u8]) -> List<Finding> {
   claim if result.is_empty() { is_clean(bytes, @master) }
 
+  // Nor can anything hide in the order of its records, or in a repeat of one.
+  claim if result.is_empty() {
+    any planted: List<Fault> {
+      handout.can_plant(@master.lab, planted) and bytes == handout.copy_with(@master, planted)
+    }
+  }
+
   @inspect(bytes) catch reason { [:unreadable(reason)] }
 }
 
 fn Auditor.inspect(self, bytes: [u8]) -> List<Finding> {
   claim if succeeds and result.is_empty() { is_clean(bytes, @master) }
+  claim if succeeds and result.is_empty() {
+    any planted: List<Fault> {
+      handout.can_plant(@master.lab, planted) and bytes == handout.copy_with(@master, planted)
+    }
+  }
 
   sections = container.decode(bytes)
   pooled = pool.from_sections(sections)
