@@ -276,6 +276,12 @@ test "audit reports on every copy, and its exit code is the worst of them" with 
       stderr: "labmaker: \"gone\": no such file or folder\n",
     }
 
+    write_file("bare", source.build(`title "Branch office"`))
+    expect run_command("audit bare --master master.lab") == CommandResult {
+      exit_code: 1,
+      stdout: "bare: no allowed set of the master's faults gives this network and these hints\n",
+    }
+
     itself = run_command("audit master.lab --master master.lab")
     expect itself.exit_code == 1
       and itself.stdout.contains("section ANSW is only for the instructor")
