@@ -18,7 +18,7 @@ difficulty that you ask for, leaves out your answers, and writes a separate key.
 | `build SOURCE --out MASTER` | Builds a master from text. It takes `--replace` to overwrite a different file. |
 | `show FILE` | Prints a master or a copy as a source, which you can edit and build again. |
 | `mark MASTER TAG safe\|drop\|undecided` | Decides whether students get a section that another program added. Export is blocked while any is undecided, and a mark lapses if its section changes. |
-| `export MASTER --roster FILE --seed TEXT --points N --out FOLDER --key FILE` | Writes `NAME.lab` for each line of the roster into a new folder, and the key outside it. |
+| `export MASTER --roster FILE --seed TEXT --points N --out FOLDER --key FILE` | Writes `NAME.lab` for each line of the roster into a new folder, and the key outside it and outside any earlier export's folder. |
 | `audit --master MASTER COPY...` | Lists the leftovers in each copy, or says that it's clean. |
 
 The exit code is 0 for success, 1 for a refusal or a copy that isn't clean, and 2 for a wrong command
@@ -61,27 +61,52 @@ section NOTE safe text "Room 12"   # An unknown section. Its contents may also b
 ```
 
 ## What's proved, and what's tested
-Proved:
-- Given a student's faults, their file is the same, byte for byte, whatever the answers and the other
-  faults are.
-- Its records are only of the kinds meant for students. Each string in its pool is the title, a task,
-  a general hint, a hint for one of their faults, or part of their faulty network.
-- A student's faults never include a forbidden pair, or one fault twice.
-- No student's file is made while an unknown section is undecided, and the unknown sections that it
-  gets are just those marked safe.
+Proved, for every master:
+- **What a student gets.** Each file that an export hands to the disk is laid out as FORMAT.md says.
+  It holds the title, the tasks, the general hints, the student's network, their faults' hints and
+  the sections marked safe, and no other record, string or section.
+- **No leftovers.** Each string in its pool comes from one of the master's records for everyone, or
+  from a setting, a cable or a hint that one of the student's own faults adds.
+- **No giveaways.** Given a student's faults, their file is the same, byte for byte, whatever the
+  answers and the other faults are. Two sets of faults that leave the same network, and the same hints
+  in the same order, give the same bytes.
+- **The faults** are the master's, and add up to exactly the requested points. None is there twice,
+  no two are a forbidden pair, and no two touch the same setting or port. The draw never says that
+  there are no such faults when there are.
+- **The planted network** has each change of each of those faults, and differs from the working one
+  in nothing else.
+- **Unknown sections.** No student's file is made while one is undecided. One is safe only if the
+  master has a mark with its tag, its hash and the code for safe. Marking one changes no other's
+  decision.
+- **The audit.** A copy with no findings is, byte for byte, the file that this master makes for some
+  faults that it allows together. None of its safe sections has the exact text of an answer that no
+  student is meant to see.
+- **The key** is saved only after the checks of its place have passed, and before the export lets
+  the students' folder appear.
+- **Reading.** If a file that's laid out as FORMAT.md says, with no padded numbers, is accepted, then
+  none of its records or unknown sections is lost, changed or taken for another kind.
 
-Checked on every draw: the faults add up to exactly the requested points. It's proved that no draw
-gets past that check.
+The proofs are about calls that return, so they don't show that a search ends or that nothing crashes.
+No rule rests on a check at run time, apart from the audit, whose job is to compare.
 
 Only tested:
-- That faults are found whenever an allowed set exists (against trying every subset), that the right
-  changes are made to the network, and which faults count as touching the same setting or port.
-- Reading sources, reading and writing the binary format, and matching marks to sections. The proofs
-  start from the master as it was read.
-- That the order of a file's records doesn't point at its faults, and that a seed repeats.
-- The key, the audit, and what a crash or a second run at the same time leaves on the disk.
+- Reading sources and rosters, `show`, the tag of each kind of record, and reading a fault's points
+  from their digits.
+- That a valid master is accepted, and that a damaged one is refused.
+- The order of a student's records, that none is repeated, and that a seed repeats.
+- That each student gets a file under their own name, and that the key's words match those files.
+- That the checks of the key's place find students' files.
+- That the audit calls every export clean, its messages and its exit code.
+- Passing bytes to and from the disk, files' permissions, and what a crash or a second run at the same
+  time leaves there.
+
+src/model.tests compares exports and audits with a plain model, and test/large_class.py reads a large
+export with a reader of its own. `stet prove --list-claims` prints the claims.
 
 ## Speed
 A lab of 1,000 routers and 600 faults exports to 300 students in under a second. The search for faults
 is exact and never gives up, so it can run for a long time if you ask for nearly the highest possible
 total from a hundred or more faults with hundreds of forbidden pairs.
+
+An audit takes milliseconds for a copy of that lab. It searches for the copy's faults too, which could
+be slow only if many of the master's faults make the same changes or have the same hints.
