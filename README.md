@@ -96,7 +96,7 @@ Only tested:
 - The order of a student's records, that none is repeated, and that a seed repeats.
 - That each student gets a file under their own name, and that the key's words match those files.
 - That the checks of the key's place find students' files.
-- That the audit calls every export clean, its messages and its exit code.
+- That the audit finds nothing in a good copy, and its messages and exit code.
 - Passing bytes to and from the disk, files' permissions, and what a crash or a second run at the same
   time leaves there.
 
