@@ -225,6 +225,34 @@ test "the key can't go among an earlier export's files" with scenarios {
   })
 }
 
+test "a master can't be built among an export's files" with scenarios {
+  out = each("out/master.lab", "out/spare/master.lab", "out/bo.lab --replace")
+  with_master(() => {
+    expect run_command(export_command()).exit_code == 0
+    write_file("out/spare/note", "")
+    before = contents("out/bo.lab")
+    refused = run_command("build lab.txt -o {out}")
+    expect refused.exit_code == 1
+      and refused.stderr.starts_with("labmaker: the master can't go in a folder that has students'")
+      and refused.stderr.ends_with("/out/ann.lab\n")
+    expect read_file_bytes("out/master.lab") is none
+      and read_file_bytes("out/spare/master.lab") is none
+      and contents("out/bo.lab") == before
+  })
+}
+
+test "a master can be built beside its source whatever else is there, and over its own first draft"
+    with scenarios {
+  with_master(() => {
+    expect run_command(export_command()).exit_code == 0
+    write_file("handed-in.lab", contents("out/ann.lab"))
+    expect run_command("build lab.txt -o next.lab") == CommandResult {}
+
+    write_file("masters/draft.lab", source.build("title Plain"))
+    expect run_command("build lab.txt -o masters/draft.lab --replace") == CommandResult {}
+  })
+}
+
 test "the key can go beside masters, and below the master's folder whatever that holds"
     with scenarios {
   with_master(() => {
