@@ -54,6 +54,19 @@ Audit is cli.Cli
 // The command won't do what was asked, for this reason.
 data Refusal { message: Text }
 
+// Whatever the command, a file with answers is saved only where no student's file was found. The
+// only other files that are written are the students' own, and a master that's marked in place.
+claim before io.update_private(path, _) { student_file_near(file: path) returned none }
+claim never uses io.update except [mark]
+
+claim never uses files except [
+  files.read,
+  io.update_private,
+  io.update,
+  file_trees.save_tree_with,
+  add_file,
+]
+
 fn main() -> u8 {
   command = cli.read<Command>("labmaker") catch e { return cli.report(e) }
   run(command) catch e {
@@ -120,7 +133,7 @@ fn export(master_file: cli.File, options: Export) {
   claim before save_key(file, _) {
     file == options.key
       and io.is_within(options.key.path(), options.out.path()) returned false
-      and student_file_near(key_file: options.key.path()) returned none
+      and student_file_near(file: options.key.path()) returned none
   }
 
   master_bytes = io.read(master_file.path())
@@ -175,8 +188,8 @@ fn add_file(edit folder: file_trees.TreeWriter, name: Str, file: [u8]) {
 // folder that the master is in too, since that one is the instructor's own.
 //
 // It fails if the key's folder is missing, because another export could be about to make it.
-fn student_file_near(key_file: Path, master: Path) -> Text? {
-  var folder: Path = file_details.resolve_link(key_file).parent() else "."
+fn student_file_near(file: Path, master: Path) -> Text? {
+  var folder: Path = file_details.resolve_link(file).parent() else "."
   loop {
     if student_file_in(folder, master) is some(name) { return "{io.real_path(folder)}/{name}" }
     above: Path = "{folder}/.."
