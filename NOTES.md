@@ -16,7 +16,8 @@
    pair. If such faults exist, they're found.
 4. A section that the program doesn't know blocks the export until I mark it safe or drop it.
 5. The same master, seed, points and student always give the same file.
-6. Students' files never exist without a key that matches them, and the key is never among them.
+6. Students' files never exist without a key that matches them, and neither the key nor a master
+   is ever saved among them.
 7. An audit never calls a copy clean if it has a leftover.
 
 ## Other rules
@@ -33,6 +34,8 @@
 - An export refuses a key whose folder, or one above it, has a student's file from any export. That's
   a `.lab` file, other than the master, with no section that's only for the instructor. A higher
   folder doesn't count if the master is inside it too.
+- `build` refuses such a place for its master too, but doesn't count any folder that the source is
+  inside.
 - Only their owner can read the master that `build` writes, and the key.
 - In a roster, blank lines and those that begin with `#` are skipped. A name can't begin with a dot,
   have a slash, a backslash or a control character, or differ from another only in case.

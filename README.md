@@ -15,7 +15,7 @@ difficulty that you ask for, leaves out your answers, and writes a separate key.
 
 | Command | What it does |
 |-|-|
-| `build SOURCE --out MASTER` | Builds a master from text. It takes `--replace` to overwrite a different file. |
+| `build SOURCE --out MASTER` | Builds a master from text, outside any export's folder. It takes `--replace` to overwrite a different file. |
 | `show FILE` | Prints a master or a copy as a source, which you can edit and build again. |
 | `mark MASTER TAG safe\|drop\|undecided` | Decides whether students get a section that another program added. Export is blocked while any is undecided, and a mark lapses if its section changes. |
 | `export MASTER --roster FILE --seed TEXT --points N --out FOLDER --key FILE` | Writes `NAME.lab` for each line of the roster into a new folder, and the key outside it and outside any earlier export's folder. |
@@ -81,8 +81,8 @@ Proved, for every master:
 - **The audit.** A copy with no findings is, byte for byte, the file that this master makes for some
   faults that it allows together. None of its safe sections has the exact text of an answer that no
   student is meant to see.
-- **The key** is saved only after the checks of its place have passed, and before the export lets
-  the students' folder appear.
+- **The key and the master** are saved by `export` and `build` only after the checks of their places
+  have passed. The key is saved before the export lets the students' folder appear.
 - **Reading.** If a file that's laid out as FORMAT.md says, with no padded numbers, is accepted, then
   none of its records or unknown sections is lost, changed or taken for another kind.
 
@@ -95,7 +95,7 @@ Only tested:
 - That a valid master is accepted, and that a damaged one is refused.
 - The order of a student's records, that none is repeated, and that a seed repeats.
 - That each student gets a file under their own name, and that the key's words match those files.
-- That the checks of the key's place find students' files.
+- That the checks of a key's or a master's place find students' files.
 - That the audit finds nothing in a good copy, and its messages and exit code.
 - Passing bytes to and from the disk, files' permissions, and what a crash or a second run at the same
   time leaves there.

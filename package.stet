@@ -3,7 +3,7 @@ stet 55 sha384:26ddffcae810c9e652173bd82c143449b901fbec22662ef3d37be99e9c436ea6b
 // All that this program may access. If its code needs more, stet check says what to add.
 limits src/main.stet
   may run nothing
-  // Export looks for students' files in the key's folder and those above it.
+  // It looks for students' files in a key's or a master's folder, and in those above it.
   may read anything
   may edit $--out, args
   only src/main may use files

@@ -99,6 +99,7 @@ fn build(source_file: cli.File, options: Build) {
 
   out = options.out.path()
   if io.is_same_file(source_file.path(), out) { refuse("the master can't replace its source") }
+  check_place(:master, out, source_file.path())
   io.update_private(out, existing => {
     if existing is some(bytes) and bytes != master and not options.replace {
       refuse("{options.out} exists. To replace it, add --replace")
@@ -143,9 +144,7 @@ fn export(master_file: cli.File, options: Export) {
 
   out = options.out.path()
   if io.is_within(options.key.path(), out) { refuse("the key can't go in the students' folder") }
-  if student_file_near(options.key.path(), master_file.path()) is some(found) {
-    refuse("the key can't go in a folder that has students' files, such as {found}")
-  }
+  check_place(:key, options.key.path(), master_file.path())
 
   // The folder appears whole or not at all, and only once the key has been saved.
   file_trees.save_tree_with(out, folder_options, folder => {
@@ -184,21 +183,38 @@ fn add_file(edit folder: file_trees.TreeWriter, name: Str, file: [u8]) {
   folder.add_file(name, add => add(file))
 }
 
-// Returns a student's file that's in the key's folder, or in one above it. The search ends below a
-// folder that the master is in too, since that one is the instructor's own.
+// A file that gives the answers away. Its origin is the file that it's made from, which is a source
+// for a master, and a master for a key.
+type Secret = master | key
+
+fn check_place(secret: Secret, file: Path, origin: Path) {
+  if student_file_near(secret, file, origin) is some(found) {
+    refuse("the {secret.name} can't go in a folder that has students' files, such as {found}")
+  }
+}
+
+// Returns a student's file that's in the secret's folder, or in one above it. The search ends below
+// a folder that the origin is in too, since that one is the instructor's own. But a key's own
+// folder is always searched, because a key tells more than its master: who has which faults.
 //
-// It fails if the key's folder is missing, because another export could be about to make it.
-fn student_file_near(file: Path, master: Path) -> Text? {
+// It fails if the secret's folder is missing, because an export could be about to make it.
+fn student_file_near(secret: Secret, file: Path, origin: Path) -> Text? {
   var folder: Path = file_details.resolve_link(file).parent() else "."
+  if secret is :master and has_inside(folder, origin) { return none }
+
+  // A master with no faults and no answers looks like a student's file.
+  master = if secret is :master { file } else { origin }
   loop {
     if student_file_in(folder, master) is some(name) { return "{io.real_path(folder)}/{name}" }
     above: Path = "{folder}/.."
-
-    // A master that comes through a pipe is in no folder.
-    has_master = io.is_within(master, above) catch io.Error { reason: :denied, .. } { false }
-    if has_master or io.is_same_file(above, folder) { return none }
+    if has_inside(above, origin) or io.is_same_file(above, folder) { return none }
     folder = above
   }
+}
+
+// A file that comes through a pipe is in no folder.
+fn has_inside(folder: Path, file: Path) -> Bool {
+  io.is_within(file, folder) catch io.Error { reason: :denied, .. } { false }
 }
 
 // What the instructor isn't allowed to read didn't come from one of their exports.
@@ -214,7 +230,6 @@ fn student_file_in(folder: Path, master: Path) -> Text? {
   none
 }
 
-// A master with no faults and no answers looks like a student's file.
 fn holds_student_file(file: Path, master: Path) -> Bool {
   io.stat(file)?.kind == :file
     and not io.is_same_file(file, master)

@@ -1,6 +1,6 @@
 #!/bin/sh
 # Checks with the built program, $PROGRAM, that only the instructor can read the files with answers,
-# and that a link can't put the key among the students' files.
+# and that a link can't put either among the students' files.
 set -e
 umask 022
 
@@ -37,11 +37,20 @@ for key in class/key.txt "$top/class/keys/key.txt" file-link folder-link/key.txt
   refused "$key"
 done
 (cd class/keys && refused key.txt)
+
+# Nor can a master be built there.
+for out in class/master.lab file-link folder-link/master.lab; do
+  code=0
+  "$PROGRAM" build source --out "$out" 2> error || code=$?
+  test "$code" = 1
+  grep -q "the master can't go in a folder that has students' files" error
+done
 rmdir class/keys
 
 # The search for students' files ends even if the master is in no folder.
 cat master | "$PROGRAM" export /dev/fd/3 --roster roster --seed 1 --points 0 --out piped \
   --key piped-key 3<&0
+cat source | "$PROGRAM" build /dev/stdin --out piped-master
 
 mode() { ls -ld "$1" | cut -c 1-10; }
 test "$(mode master)" = -rw-------
