@@ -47,6 +47,18 @@ for out in class/master.lab file-link folder-link/master.lab; do
 done
 rmdir class/keys
 
+# A folder may hand out links to students' files.
+mkdir links
+ln -s ../class/ann.lab links/ann.lab
+refused links/key.txt
+
+# Other links don't get in an export's way, and aren't worth a message.
+mkdir own
+ln -s ../master own/master.lab
+ln -s loop.lab own/loop.lab
+"$PROGRAM" export master --roster roster --seed 1 --points 0 --out own/class --key own/key 2> error
+test ! -s error
+
 # The search for students' files ends even if the master is in no folder.
 cat master | "$PROGRAM" export /dev/fd/3 --roster roster --seed 1 --points 0 --out piped \
   --key piped-key 3<&0
