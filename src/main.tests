@@ -268,6 +268,41 @@ test "the key can go beside masters, and below the master's folder whatever that
   })
 }
 
+// What a name in a folder can be. The first four lead to a file.
+type Entry = file | link | link_outside | link_to_link | dangling_link | link_to_itself | folder
+
+fn put_entry(entry: Entry, bytes: [u8]) {
+  write_file("far/file", bytes)
+  write_file("near/file", bytes)
+  file_details.make_symlink("../far/file", "near/link")
+  match entry {
+    :file => write_file("near/x.lab", bytes)
+    :link => file_details.make_symlink("file", "near/x.lab")
+    :link_outside => file_details.make_symlink("../far/file", "near/x.lab")
+    :link_to_link => file_details.make_symlink("link", "near/x.lab")
+    :dangling_link => file_details.make_symlink("../far/gone", "near/x.lab")
+    :link_to_itself => file_details.make_symlink("x.lab", "near/x.lab")
+    :folder => write_file("near/x.lab/file", bytes)
+  }
+}
+
+test "a place is refused exactly when a name there opens a student's file, however it leads to it"
+    with scenarios {
+  entry = each(Entry.all)
+  original = each("out/ann.lab", "master.lab", "lab.txt")
+  command = each(export_command("late", "near/key"), "build lab.txt -o near/new.lab")
+  with_master(() => {
+    expect run_command(export_command()).exit_code == 0
+    put_entry(entry, contents(original))
+    result = run_command(command)
+    if original == "out/ann.lab" and Int(entry) < 4 {
+      expect result.exit_code == 1 and result.stderr.ends_with("/near/x.lab\n")
+    } else {
+      expect result.exit_code == 0 and result.stderr == ""
+    }
+  })
+}
+
 test "the key can't go in a folder that another export is making" with scenarios {
   commands = [export_command("late", "out/key"), export_command()]
   first = each(0, 1)
