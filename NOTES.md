@@ -32,8 +32,8 @@
 - An export never replaces a folder or a different key. One that's stopped can leave its key with no
   folder, and running it again finishes the job.
 - An export refuses a key whose folder, or one above it, has a student's file from any export. That's
-  a `.lab` file, other than the master, with no section that's only for the instructor. A higher
-  folder doesn't count if the master is inside it too.
+  a `.lab` file or a link to one, other than the master, with no section that's only for the
+  instructor. A higher folder doesn't count if the master is inside it too.
 - `build` refuses such a place for its master too, but doesn't count any folder that the source is
   inside.
 - Only their owner can read the master that `build` writes, and the key.

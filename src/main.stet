@@ -223,7 +223,12 @@ fn student_file_in(folder: Path, master: Path) -> Text? {
   for name in names {
     file: Path = "{folder}/{name}"
     if not name.ends_with(roster.extension) { continue }
-    is_students = holds_student_file(file, master) catch io.Error { reason: :denied, .. } { false }
+    is_students = holds_student_file(file.any_links(), master) catch e {
+      // A link that leads round in a loop is :invalid.
+      if e.reason is :denied | :invalid { continue }
+      fail e
+    }
+
     if is_students { return name }
   }
 
