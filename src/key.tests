@@ -52,3 +52,12 @@ test "the key gives each change, what's right, and the answers to what was drawn
 
     """
 }
+
+test "a value that's the word unset isn't taken for a missing setting" {
+  text = "title T\ndevice r router\nsetting r acl unset\nsetting r mtu 1500"
+  working = lab_file.read(source.build(text)).lab.network
+  expect describe(:unset(Slot { owner: "r", key: "acl" }), working)
+    == `Setting r acl is unset, and should be "unset"`
+  expect describe(:set(Slot { owner: "r", key: "mtu" }, "unset"), working)
+    == `Setting r mtu is "unset", and should be 1500`
+}
