@@ -61,3 +61,23 @@ test "a value that's the word unset isn't taken for a missing setting" {
   expect describe(:set(Slot { owner: "r", key: "mtu" }, "unset"), working)
     == `Setting r mtu is "unset", and should be 1500`
 }
+
+// The values come from the key's own words, which are the likeliest to be mistaken.
+test "the key never has the same words for different faults in a setting" {
+  slot = Slot { owner: "r", key: "k" }
+  sample = describe(:unset(slot), Network.new())
+  words = sample.words().map(each => copy each.trim_suffix(","))
+  values: List<Text?> = [none, "", sample] + words.flat_map(each => [some(each), quoted(each)])
+
+  var meanings = Map<Text, (Text?, Text?)>()
+  for right in values {
+    var working = Network.new()
+    working.add_device("r", "router")
+    if right is some(value) { working.add_setting(slot, value) }
+    for planted in values {
+      change: Change = if planted is some(value) { :set(slot, value) } else { :unset(slot) }
+      meaning = (planted, right)
+      expect meanings.get_or_insert(describe(change, working), meaning) == meaning
+    }
+  }
+}
