@@ -36,6 +36,7 @@
   instructor. A higher folder doesn't count if the master is inside it too.
 - `build` refuses such a place for its master too, but doesn't count any folder that the source is
   inside.
+- In the key, `unset` means that a setting is missing, and `"unset"` that it has that word as its value.
 - Only their owner can read the master that `build` writes, and the key.
 - In a roster, blank lines and those that begin with `#` are skipped. A name can't begin with a dot,
   have a slash, a backslash or a control character, or differ from another only in case.

@@ -49,7 +49,14 @@ fn describe(change: Change, working: Network) -> Text {
 }
 
 fn describe_setting(slot: Slot, planted: Str?, working: Network) -> Text {
-  found = planted.map(value => word(value)) else "unset"
-  right = working.settings.get(slot).map(value => word(value)) else "unset"
+  found = describe_value(planted)
+  right = describe_value(working.settings.get(slot))
   "Setting {word(slot.owner)} {word(slot.key)} is {found}, and should be {right}"
+}
+
+const no_value = "unset"
+
+fn describe_value(value: Str?) -> Text {
+  text = value else return no_value
+  if text == no_value { quoted(text) } else { word(text) }
 }
