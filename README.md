@@ -22,7 +22,8 @@ difficulty that you ask for, leaves out your answers, and writes a separate key.
 | `audit --master MASTER COPY...` | Lists the leftovers in each copy, or says that it's clean. |
 
 The exit code is 0 for success, 1 for a refusal or a copy that isn't clean, and 2 for a wrong command
-line or a file that can't be read or written.
+line or a file that can't be read or written. It's 141 if the output goes to a pipe that's closed
+early, as by `| head`.
 
 A student's faults depend only on the master, the seed, the points and their name. So for a late
 student, export again with the same seed to a new folder and key. Nobody else's file changes.

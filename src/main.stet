@@ -109,7 +109,7 @@ fn build(source_file: cli.File, options: Build) {
   })
 }
 
-fn show(file: cli.File) { io.write_stdout(listing.of_file(read_lab(file))) }
+fn show(file: cli.File) { print(listing.of_file(read_lab(file))) }
 
 fn mark(master: cli.File, tag: Str, decision: Decision) {
   io.update(master.path(), existing => {
@@ -165,7 +165,7 @@ fn export(master_file: cli.File, options: Export) {
     save_key(options.key, key_text)
   })
 
-  Console.print("Wrote {draws.size.with_noun("student file", "student files")} and the key.")
+  print("Wrote {draws.size.with_noun("student file", "student files")} and the key.\n")
 }
 
 spec fn is_assignment(file: [u8], master: LabFile, points: Int) -> Bool {
@@ -313,9 +313,9 @@ fn audit_copies(copies: [cli.File], master_file: cli.File) -> u8 {
 
     findings = auditor.findings(bytes)
     name = printf.replace_control_chars(file.text())
-    if findings.is_empty() { Console.print("{name}: clean") } else { exit_code = max(exit_code, 1) }
+    if findings.is_empty() { print("{name}: clean\n") } else { exit_code = max(exit_code, 1) }
     for finding in findings {
-      Console.print("{name}: {printf.replace_control_chars(finding.message())}")
+      print("{name}: {printf.replace_control_chars(finding.message())}\n")
     }
   }
 
@@ -327,6 +327,9 @@ fn read_lab(file: cli.File) -> LabFile { parse_lab(file, io.read(file.path())) }
 fn parse_lab(file: cli.File, bytes: [u8]) -> LabFile {
   lab_file.read(bytes) catch e { refuse("{file}: {e.message()}") }
 }
+
+// Fails if the text is lost, except that a closed pipe ends the program quietly.
+fn print(text: Str) { io.with_stdout(add => add(text.bytes)) }
 
 fn refuse(message: Str) -> never { fail Refusal { message } }
 
