@@ -106,6 +106,14 @@ test "an unknown section has to be one that's marked safe, and to quote no answe
   expect audited(source.build(slow_copy)) == [:missing_section("ICON")]
 }
 
+test "a safe section can't quote an answer just because some other student gets that text" {
+  answer = each("fragments", "100")  // The other fault's hint, and the value that this one replaces
+  master = master_source + "\nanswer {answer}\nsection HELP safe text \"It's {answer}\""
+  help = Section { tag: "HELP", body: copy "It's {answer}".bytes }
+  file = container.encode(container.decode(source.build(slow_copy)) + [icon, help])
+  expect audited(file, master) == [:answer_in_section("HELP")]
+}
+
 test "an order that points at the fault is found" {
   reordered = "title T\ndevice r router\nsetting r speed 100\nsetting r mtu 9\n"
   expect audited(file_with(reordered + "hint shared\nhint fragments", icon)) == [:unusual_layout]
