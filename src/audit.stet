@@ -65,19 +65,21 @@ spec fn may_give(record: Record, text: Text) -> Bool {
 }
 
 // It's a student's file for some faults that the master allows together, and no section in it
-// quotes a secret answer.
+// quotes an answer that this student doesn't get anyway.
 spec fn is_clean(bytes: [u8], master: LabFile) -> Bool {
   (any planted: List<Fault> {
     handout.can_plant(master.lab, planted) and handout.is_copy(bytes, master, planted)
   })
     and every extra in master.extras {
-      if extra.decision is :safe { keeps_secrets(extra.section, master) }
+      if extra.decision is :safe {
+        keeps_secrets(extra.section, master, pool.from_sections(container.decode(bytes)).strings)
+      }
     }
 }
 
-spec fn keeps_secrets(section: Section, master: LabFile) -> Bool {
+spec fn keeps_secrets(section: Section, master: LabFile, given: [Text]) -> Bool {
   every answer in master.lab.answers {
-    not (is_secret(master, answer.text) and section.body.contains(answer.text))
+    if answer.text.size > 0 and section.body.contains(answer.text) { given.has(answer.text) }
   }
 }
 
@@ -145,9 +147,9 @@ fn Auditor.inspect(self, bytes: [u8]) -> List<Finding> {
 
   sections = container.decode(bytes)
   pooled = pool.from_sections(sections)
-  found = sections.filter_map(section => @check_section(section)) + @check_strings(pooled)
+  found = sections.filter_map(section => @check_section(section, pooled)) + @check_strings(pooled)
   if not found.is_empty() { return found }
-  prove every section in sections { @check_section(section) is none }
+  prove every section in sections { @check_section(section, pooled) is none }
 
   // This keeps a small file from unpacking into a huge one, by using a long string many times.
   if pooled.rows.size > @master.records.size { return [:too_many_records] }
@@ -164,7 +166,7 @@ fn Auditor.inspect(self, bytes: [u8]) -> List<Finding> {
   }
 
   prove every extra in @master.extras {
-    if extra.decision is :safe { keeps_secrets(extra.section, @master) }
+    if extra.decision is :safe { keeps_secrets(extra.section, @master, pooled.strings) }
   } by {
     prove sections.has(extra.section)
   }
@@ -174,8 +176,10 @@ fn Auditor.inspect(self, bytes: [u8]) -> List<Finding> {
   if bytes == handout.copy_with(@master, planted) { [] } else { [:unusual_layout] }
 }
 
-fn Auditor.check_section(self, section: Section) -> Finding? {
-  claim if result is none and not extras.is_known(section.tag) { keeps_secrets(section, @master) }
+fn Auditor.check_section(self, section: Section, pooled: Pooled) -> Finding? {
+  claim if result is none and not extras.is_known(section.tag) {
+    keeps_secrets(section, @master, pooled.strings)
+  }
 
   tag = section.tag
   if extras.is_instructors(tag) { return :instructor_section(tag) }
