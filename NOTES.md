@@ -27,6 +27,8 @@
 - Any allowed set of faults can be drawn, but they aren't all equally likely.
 - `--points 0` gives students the working network, with no faults and no answers.
 - A string that an answer shares with something that the student gets, such as a hint, stays.
+  A safe section that quotes it is a leftover only in the copies that lack it. Export warns of such a
+  section unless the string is in the title, a task, a device, a port or a general hint.
 - A student's cables and settings are sorted. Their faults' hints follow the general ones.
 - `drop` leaves a section out of students' files, and keeps it in the master.
 - An export never replaces a folder or a different key. One that's stopped can leave its key with no

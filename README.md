@@ -80,8 +80,8 @@ Proved, for every master:
   master has a mark with its tag, its hash and the code for safe. Marking one changes no other's
   decision.
 - **The audit.** A copy with no findings is, byte for byte, the file that this master makes for some
-  faults that it allows together. None of its safe sections has the exact text of an answer that no
-  student is meant to see.
+  faults that it allows together. None of its safe sections has the exact text of an answer, unless
+  that student gets the same text anyway, as in a hint.
 - **The key and the master** are saved by `export` and `build` only after the checks of their places
   have passed. The key is saved before the export lets the students' folder appear.
 - **Reading.** If a file that's laid out as FORMAT.md says, with no padded numbers, is accepted, then
@@ -97,7 +97,7 @@ Only tested:
 - The order of a student's records, that none is repeated, and that a seed repeats.
 - That each student gets a file under their own name, and that the key's words match those files.
 - That the checks of a key's or a master's place find students' files.
-- That the audit finds nothing in a good copy, and its messages and exit code.
+- That the audit finds nothing in a good copy, its messages and exit code, and export's warnings.
 - Passing bytes to and from the disk, files' permissions, and what a crash or a second run at the same
   time leaves there.
 

@@ -44,24 +44,28 @@ pub fn Finding.message(self) -> Text {
   }
 }
 
+// A section that's marked safe has the exact text of this answer.
+data Quote { tag: Tag, answer: Text }
+
 // What a master allows, worked out once for any number of copies.
 pub type Auditor {
   pub readonly master: read LabFile,
   public_texts: Set<Text>,  // those that some student could get
   secret_answers: Set<Text>,
+  quotes: List<Quote>,
 }
-  claim every answer in @master.lab.answers {
-    if is_secret(@master, answer.text) { @secret_answers.has(answer.text) }
+  claim has_every_quote(@quotes, @master)
+
+spec fn has_every_quote(quotes: [Quote], master: LabFile) -> Bool {
+  every extra in master.extras {
+    every answer in master.lab.answers {
+      if extra.decision is :safe
+          and answer.text.size > 0
+          and extra.section.body.contains(answer.text) {
+        quotes.has(Quote { tag: extra.section.tag, answer: answer.text })
+      }
+    }
   }
-
-// No student gets this text, whatever their faults.
-spec fn is_secret(master: LabFile, text: Text) -> Bool {
-  text.size > 0 and every record in master.records { not may_give(record, text) }
-}
-
-spec fn may_give(record: Record, text: Text) -> Bool {
-  (record.kind.scope is :everyone and record.fields.has(text))
-    or (record.kind is :fault_set | :fault_plug | :fault_hint and record.fields[1..].has(text))
 }
 
 // It's a student's file for some faults that the master allows together, and no section in it
@@ -87,17 +91,30 @@ pub fn Auditor.new(master: LabFile) -> Auditor {
   claim identical(result.master, master)
 
   public_texts = texts_students_see(master.records)
-  answers = master.lab.answers.map(answer => answer.text)
-  secret_answers =
-    Set.of(answers.filter(text => not text.is_empty() and not public_texts.has(text)))
-  Auditor { master, public_texts, secret_answers }
+  answers = master.lab.answers.map(answer => answer.text).filter(text => not text.is_empty())
+  secret_answers = Set.of(answers.filter(text => not public_texts.has(text)))
+  quotes = quotes_in(handout.marked_safe(master.extras), answers)
+  Auditor { master, public_texts, secret_answers, quotes }
+}
+
+fn quotes_in(sections: [Section], answers: [Text]) -> List<Quote> {
+  claim every section in sections {
+    every answer in answers {
+      if section.body.contains(answer) { result.has(Quote { tag: section.tag, answer }) }
+    }
+  }
+
+  var quotes = List<Quote>()
+  for section in sections {
+    for answer in answers {
+      if section.body.contains(answer) { quotes.push(Quote { tag: section.tag, answer }) }
+    }
+  }
+
+  quotes
 }
 
 fn texts_students_see(sources: [Record]) -> Set<Text> {
-  claim every text in result {
-    any record in sources { may_give(record, text) }
-  }
-
   var texts = Set<Text>()
   for record in sources {
     if as_student_sees(record) is some(seen) { texts.extend(seen.fields) }
@@ -108,10 +125,6 @@ fn texts_students_see(sources: [Record]) -> Set<Text> {
 
 // Returns what one of the master's records becomes in a copy, or none if no copy has it.
 fn as_student_sees(record: Record) -> Record? {
-  claim if result is some(seen) {
-    every text in seen.fields { may_give(record, text) }
-  }
-
   fields = record.fields
   match record.kind {
     :title | :task | :device | :port | :setting | :hint => record
@@ -185,11 +198,24 @@ fn Auditor.check_section(self, section: Section, pooled: Pooled) -> Finding? {
   if extras.is_instructors(tag) { return :instructor_section(tag) }
   if extras.is_known(tag) { return none }
   if not @master.extras.has(Extra { section, decision: :safe }) { return :uncleared_section(tag) }
-  if @quotes_answer(section) { :answer_in_section(tag) } else { none }
+  if @gives_away_answer(tag, pooled.strings) { :answer_in_section(tag) } else { none }
 }
 
-pub fn Auditor.quotes_answer(self, section: Section) -> Bool {
-  @secret_answers.any(answer => section.body.contains(answer))
+// Returns true if the safe section quotes an answer that isn't among the texts given anyway.
+fn Auditor.gives_away_answer(self, tag: Tag, given: [Text]) -> Bool {
+  @quotes.any(quote => quote.tag == tag and not given.has(quote.answer))
+}
+
+// Returns what an audit may find in an export's own copies. A fault could remove any setting, so
+// none counts as given.
+pub fn Auditor.warnings(self) -> List<Finding> {
+  given_to_all = @master.records
+    .filter(record => record.kind is :title | :task | :device | :port | :hint)
+    .flat_map(record => record.fields)
+
+  handout.marked_safe(@master.extras)
+    .filter(section => @gives_away_answer(section.tag, given_to_all))
+    .map(section => Finding.answer_in_section(section.tag))
 }
 
 fn Auditor.check_strings(self, pooled: Pooled) -> List<Finding> {

@@ -114,6 +114,25 @@ test "a safe section can't quote an answer just because some other student gets 
   expect audited(file, master) == [:answer_in_section("HELP")]
 }
 
+test "a quoted answer is warned of unless all get it anyway, and found unless this student does" {
+  (answer, has_warning, has_finding) = each(
+    ("SECRET", true, true),
+    ("fragments", true, true),
+    ("100", true, true),
+    ("crawl", true, false),
+    ("shared", false, false),
+    ("router", false, false),
+  )
+
+  text = master_source + "\nanswer {answer}\nsection HELP safe text \"It's {answer}\""
+  master = lab_file.read(source.build(text))
+  auditor = Auditor.new(master)
+  file = handout.copy_with(master, master.lab.faults.values()[..1])
+  found: List<Finding> = [:answer_in_section("HELP")]
+  expect auditor.warnings() == if has_warning { found } else { [] }
+  expect auditor.findings(file) == if has_finding { found } else { [] }
+}
+
 test "an order that points at the fault is found" {
   reordered = "title T\ndevice r router\nsetting r speed 100\nsetting r mtu 9\n"
   expect audited(file_with(reordered + "hint shared\nhint fragments", icon)) == [:unusual_layout]

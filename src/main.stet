@@ -139,7 +139,8 @@ fn export(master_file: cli.File, options: Export) {
 
   master_bytes = io.read(master_file.path())
   master = parse_lab(master_file, master_bytes)
-  warn_of_quoted_answers(master, handout.safe_sections(master.extras))
+  _ = handout.safe_sections(master.extras)  // This fails while any section is undecided.
+  warn_of_quoted_answers(master)
   draws = draw_for_class(master, read_roster(options.roster), options)
 
   out = options.out.path()
@@ -243,13 +244,8 @@ fn holds_student_file(file: Path, master: Path) -> Bool {
 
 // It's only a warning, since a mark is the instructor's decision, and a short answer can turn up in
 // a large section by chance.
-fn warn_of_quoted_answers(master: LabFile, safe: [container.Section]) {
-  auditor = Auditor.new(master)
-  for section in safe {
-    if auditor.quotes_answer(section) {
-      tell("warning: {audit.Finding.answer_in_section(section.tag).message()}")
-    }
-  }
+fn warn_of_quoted_answers(master: LabFile) {
+  for finding in Auditor.new(master).warnings() { tell("warning: {finding.message()}") }
 }
 
 const folder_options = system.TreeOptions {
