@@ -94,3 +94,23 @@ test "the top difficulty is found among rings of forbidden pairs" {
   expect deck.draw(40, "seed", "ann") is not none
   expect deck.draw(41, "seed", "ann") is none
 }
+
+// Returns 200 faults that are each worth one or two steps, and each avoid two others at random.
+fn tangled_faults(step: Int, seed: u64) -> List<Fault> {
+  var rng = random.new(seed)
+  List.filled_by(200, n => {
+    fault("{n}", step * (1 + n % 2), ["{rng.below(200)}", "{rng.below(200)}"])
+  })
+}
+
+test "a small total is refused quickly when only a forbidden pair could make its last digit" {
+  var deck = Deck.new(
+    tangled_faults(5, 2) + [
+      fault("one", 1, ["two", "10", "20", "30", "40"]),
+      fault("two", 2, ["50", "60", "70", "80"]),
+    ]
+  )
+
+  expect deck.draw(53, "seed", "ann") is none
+  expect deck.draw(52, "seed", "ann") is not none
+}
