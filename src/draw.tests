@@ -114,3 +114,26 @@ test "a small total is refused quickly when only a forbidden pair could make its
   expect deck.draw(53, "seed", "ann") is none
   expect deck.draw(52, "seed", "ann") is not none
 }
+
+// Any small multiple of the step can be made, so the answer depends on the strays alone.
+test "small totals are settled quickly when all but a few faults' points share a divisor" {
+  (step, stray_count, seed) = (each(3, 5, 10), each(2..=4), each(1..=4))
+  var rng = random.new(u64(seed))
+  strays = List.filled_by(stray_count, at => {
+    others = List.filled_by(at, n => "stray {n}").filter(_ => rng.below(4) > 0)
+    avoids = others + List.filled_by(4, _ => "{rng.below(200)}")
+    fault("stray {at}", 1 + rng.below(step - 1), avoids)
+  })
+
+  var allowed: List<List<Fault>> = [[]]
+  for stray in strays {
+    open = allowed.filter(picks => not picks.any(pick => stray.avoids.has(pick.name)))
+    allowed.append(open.map(picks => picks + [stray]))
+  }
+
+  var deck = Deck.new(tangled_faults(step, u64(seed)) + strays)
+  for points in (10 * step)..(11 * step) {
+    expect (deck.draw(points, "seed", "ann") is not none)
+      == allowed.any(picks => (points - picks.sum(pick => pick.points)) % step == 0)
+  }
+}
