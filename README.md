@@ -106,8 +106,9 @@ export with a reader of its own. `stet prove --list-claims` prints the claims.
 
 ## Speed
 A lab of 1,000 routers and 600 faults exports to 300 students in under a second. The search for faults
-is exact and never gives up, so it can run for a long time if you ask for nearly the highest possible
-total from a hundred or more faults with hundreds of forbidden pairs.
+is exact and never gives up, so with a hundred or more faults and hundreds of forbidden pairs, it can
+run for a long time. That happens near the highest possible total, or somewhat above it. It could also
+happen for a small total, if most faults' points share a divisor and more than eight don't.
 
 An audit takes milliseconds for a copy of that lab. It searches for the copy's faults too, which could
 be slow only if many of the master's faults make the same changes or have the same hints.

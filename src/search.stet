@@ -63,7 +63,7 @@ pub fn Search.new(take candidates: List<Candidate>) -> Search {
   proved require are_mutual(candidates)
   claim identical(result.given, candidates)
 
-  order = search_order(candidates)
+  order = strays_first(search_order(candidates), candidates)
   places = inverse(order, candidates.size)
   arranged = order.map(at => Candidate {
     ..candidates[at],
@@ -117,6 +117,36 @@ fn search_order(candidates: [Candidate]) -> List<Size> {
   }
 
   order
+}
+
+// Each stray that's moved to the front can double the work of a hard search.
+const max_strays = 8
+
+// Most faults' points may be multiples of some step, such as 5. Whether a total can be made then
+// turns on the few strays, and `might_make` can't tell until they're settled. So they go first, or
+// the search would try every choice of the others before it got to them.
+fn strays_first(order: [Size], candidates: [Candidate]) -> List<Size> {
+  proved require lists_each_once(order, candidates.size)
+  claim lists_each_once(result, candidates.size)
+
+  step = common_step(candidates.map(candidate => candidate.points))
+  order.sorted_by(at => candidates[at].points % step == 0)
+}
+
+// Returns the largest number that divides all but a few of the points.
+fn common_step(points: [Size]) -> Int {
+  claim result >= 1
+
+  // Testing a few of them first rules out most steps at little cost.
+  sample = points.first_items(max_strays + 1)
+  for step in reverse 2..=(points.max() else 0) {
+    if sample.any(each => each % step == 0)
+        and points.count(each => each % step != 0) <= max_strays {
+      return step
+    }
+  }
+
+  1
 }
 
 // Goes through the faults in this order, and keeps each one if the rest of the points can still be
