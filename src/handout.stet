@@ -23,7 +23,7 @@ pub fn student_file(master: LabFile, draw: Draw) -> List<u8> {
   claim if succeeds and can_plant(master.lab, draw.faults) { is_copy(result, master, draw.faults) }
   claim if succeeds { result == copy_with(master, draw.faults) }
 
-  _ = safe_sections(master.extras)
+  check_decided(master.extras)
   copy_with(master, draw.faults)
 }
 
@@ -65,27 +65,16 @@ pub fn looks_like_student_file(bytes: [u8]) -> Bool {
   not sections.any(section => extras.is_instructors(section.tag))
 }
 
-// Returns the unknown sections that students get.
-pub fn safe_sections(extras: [Extra]) -> List<Section> {
+pub fn check_decided(extras: [Extra]) {
   claim fails == extras.any(extra => extra.decision is :undecided)
-  claim if succeeds {
-    every section in result { extras.has(Extra { section, decision: :safe }) }
-  }
-
-  claim if succeeds {
-    every extra in extras {
-      if extra.decision is :safe { result.has(extra.section) }
-    }
-  }
 
   undecided = extras.filter(extra => extra.decision is :undecided)
   if not undecided.is_empty() {
     fail Blocked { tags: undecided.map(extra => extra.section.tag) }
   }
-
-  marked_safe(extras)
 }
 
+// Returns the unknown sections that students get.
 pub fn marked_safe(extras: [Extra]) -> List<Section> {
   claim every section: Section {
     result.has(section) == extras.has(Extra { section, decision: :safe })

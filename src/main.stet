@@ -139,7 +139,7 @@ fn export(master_file: cli.File, options: Export) {
 
   master_bytes = io.read(master_file.path())
   master = parse_lab(master_file, master_bytes)
-  _ = handout.safe_sections(master.extras)  // This fails while any section is undecided.
+  handout.check_decided(master.extras)
   warn_of_quoted_answers(master)
   draws = draw_for_class(master, read_roster(options.roster), options)
 
