@@ -125,8 +125,9 @@ fn mark(master: cli.File, tag: Str, decision: Decision) {
 fn export(master_file: cli.File, options: Export) {
   // Each file that's written is a copy of the master that was read, at the points that were asked.
   claim before add_file(_, _, file) {
-    any parse_lab(from, _) returned master {
-      from == master_file and is_assignment(file, master, options.points)
+    any lab_file.read(bytes) returned master {
+      is_assignment(file, master, options.points)
+        and any io.read(from) returned stored { from == master_file.path() and stored == bytes }
     }
   }
 
