@@ -7,6 +7,16 @@
   decision, so the export goes ahead, with a warning. An audit reports it as a leftover.
 - **Must every student's faults differ?** They needn't. Each student is drawn separately, so that a
   change to the roster never changes another student's file, and two can get the same faults.
+- **Should an audit check a copy's points?** It isn't told them, so a copy of the working network,
+  with no faults at all, is clean. The alternative is an `audit --points N`.
+- **Is a copy that lacks a safe section clean?** It isn't, though nothing is left over. So marking a
+  section safe after an export makes the older copies unclean. It could be only a warning.
+- **May a key go beside a stray student's file?** It may not, even in the master's own folder, and
+  another master with no faults or answers counts as one. The alternative is an option to allow it.
+- **Can an unknown section use the shared pool?** FORMAT.md says that it mustn't, and nothing can
+  check that. If one that does is marked safe, it points at the wrong strings in a student's copy.
+- **Should `show` have a size limit?** It has none, since the spec gives none. A crafted 40 KB file
+  that uses one string 20,000 times prints 400 MB, and takes 1 GB of memory. An audit refuses it.
 
 ## Rules that must always hold
 1. A student's file has no record or pooled string that only the answers use.
@@ -32,13 +42,13 @@
 - A student's cables and settings are sorted. Their faults' hints follow the general ones.
 - `drop` leaves a section out of students' files, and keeps it in the master.
 - An export never replaces a folder or a different key. One that's stopped can leave its key with no
-  folder, and running it again finishes the job.
+  folder, or a private `.partial-tree-of-` folder. Running it again finishes the job.
 - An export refuses a key whose folder, or one above it, has a student's file from any export. That's
   a `.lab` file or a link to one, other than the master, with no section that's only for the
   instructor. A higher folder doesn't count if the master is inside it too.
 - `build` refuses such a place for its master too, but doesn't count any folder that the source is
   inside.
-- In the key, `unset` means that a setting is missing, and `"unset"` that it has that word as its value.
+- In the key, `unset` means that a setting is missing, and `"unset"` that its value is that word.
 - Only their owner can read the master that `build` writes, and the key.
 - In a roster, blank lines and those that begin with `#` are skipped. A name can't begin with a dot,
   have a slash, a backslash or a control character, or differ from another only in case.
