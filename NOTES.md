@@ -26,8 +26,8 @@
    pair. If such faults exist, they're found.
 4. A section that the program doesn't know blocks the export until I mark it safe or drop it.
 5. The same master, seed, points and student always give the same file.
-6. Students' files never exist without a key that matches them, and neither the key nor a master
-   is ever saved among them.
+6. Students' files never exist without a key that matches them, and the key is never among them. Nor
+   is a master built among them, unless its source is there already.
 7. An audit never calls a copy clean if it has a leftover.
 
 ## Other rules
@@ -37,8 +37,8 @@
 - Any allowed set of faults can be drawn, but they aren't all equally likely.
 - `--points 0` gives students the working network, with no faults and no answers.
 - A string that an answer shares with something that the student gets, such as a hint, stays.
-  A safe section that quotes it is a leftover only in the copies that lack it. Export warns of such a
-  section unless the string is in the title, a task, a device, a port or a general hint.
+  A safe section that quotes it is a leftover only in the copies that lack it. Export warns of such
+  a section unless the string is in the title, a task, a device, a port or a general hint.
 - A student's cables and settings are sorted. Their faults' hints follow the general ones.
 - `drop` leaves a section out of students' files, and keeps it in the master.
 - An export never replaces a folder or a different key. One that's stopped can leave its key with no

@@ -15,7 +15,7 @@ difficulty that you ask for, leaves out your answers, and writes a separate key.
 
 | Command | What it does |
 |-|-|
-| `build SOURCE --out MASTER` | Builds a master from text, outside any export's folder. It takes `--replace` to overwrite a different file. |
+| `build SOURCE --out MASTER` | Builds a master from text, and refuses to put it among students' files. It takes `--replace` to overwrite a different file. |
 | `show FILE` | Prints a master or a copy as a source, which you can edit and build again. |
 | `mark MASTER TAG safe\|drop\|undecided` | Decides whether students get a section that another program added. Export is blocked while any is undecided, and a mark lapses if its section changes. |
 | `export MASTER --roster FILE --seed TEXT --points N --out FOLDER --key FILE` | Writes `NAME.lab` for each line of the roster into a new folder, and the key outside it and outside any earlier export's folder. |
