@@ -1,22 +1,13 @@
 # Notes
 
 ## Open questions
-- **The spec names no file format.** So this program defines one (FORMAT.md), and builds a master
-  from a text source. It can't read the files of an existing network simulator.
-- **What if a section that's marked safe quotes a worked answer?** The mark is the instructor's
-  decision, so the export goes ahead, with a warning. An audit reports it as a leftover.
-- **Must every student's faults differ?** They needn't. Each student is drawn separately, so that a
-  change to the roster never changes another student's file, and two can get the same faults.
-- **Should an audit check a copy's points?** It isn't told them, so a copy of the working network,
-  with no faults at all, is clean. The alternative is an `audit --points N`.
-- **Is a copy that lacks a safe section clean?** It isn't, though nothing is left over. So marking a
-  section safe after an export makes the older copies unclean. It could be only a warning.
-- **May a key go beside a stray student's file?** It may not, even in the master's own folder, and
-  another master with no faults or answers counts as one. The alternative is an option to allow it.
-- **Can an unknown section use the shared pool?** FORMAT.md says that it mustn't, and nothing can
-  check that. If one that does is marked safe, it points at the wrong strings in a student's copy.
-- **Should `show` have a size limit?** It has none, since the spec gives none. A crafted 40 KB file
-  that uses one string 20,000 times prints 400 MB, and takes 1 GB of memory. An audit refuses it.
+- **Should `grade` follow a hand-in that's a symbolic link?** It doesn't, since one could lead to a
+  classmate's work. The file is `unreadable`, with a warning. The folder itself may be a link.
+- **May a hand-in be too costly to grade?** No hand-in may stop the rest, and a crafted 1 MB file can
+  unpack to 100 GB. So one that needs over 1 GB of memory or 10 s of work, plus an allowance that
+  grows with the master, is `unreadable`, with a warning, even if it's a valid lab.
+- **Is a damaged master one that "can't be read"?** `grade` refuses it with exit 1, as the other
+  commands do. Exit 2 is for a master that can't be opened.
 
 ## Rules that must always hold
 1. A student's file has no record or pooled string that only the answers use.
@@ -29,8 +20,22 @@
 6. Students' files never exist without a key that matches them, and the key is never among them. Nor
    is a master built among them, unless its source is there already.
 7. An audit never calls a copy clean if it has a leftover.
+8. An untouched file scores 0, and the working network scores full marks.
+9. A score is exactly the points of that student's own repaired faults, less their penalties, or 0 if
+   that's negative. No other hand-in affects it, or stops it from being given.
+10. No student's file reveals an accepted repair, and `accept` lines change nobody's faults or file.
+11. Nobody is scored unless the master, with the key's seed and points, gives each student in the key
+    the very file that's listed, and faults of the same names and points. Older keys still work.
+12. `grade` writes no file.
 
 ## Other rules
+- Lab files have this program's own format (FORMAT.md), and not that of any network simulator.
+- A safe section that quotes a worked answer is exported with a warning, since the mark is my
+  decision, and an audit reports it as a leftover. So is one that quotes an accepted repair, as
+  `OWNER KEY VALUE` in the words that `show` prints.
+- An unknown section mustn't use the shared pool. Nothing checks that, even if it's marked safe.
+- Each student is drawn separately, so two can get the same faults.
+- `show` has no size limit.
 - Two faults that change the same setting or port are never drawn together, even with no `avoid`,
   because one could hide the other.
 - A fault is worth 1 to 65,535 points. It needs a change, and each change has to alter the network.
@@ -45,7 +50,8 @@
   folder, or a private `.partial-tree-of-` folder. Running it again finishes the job.
 - An export refuses a key whose folder, or one above it, has a student's file from any export. That's
   a `.lab` file or a link to one, other than the master, with no section that's only for the
-  instructor. A higher folder doesn't count if the master is inside it too.
+  instructor, so another master with no faults or answers counts. The key's own folder always counts,
+  but a higher one doesn't if the master is inside it too.
 - `build` refuses such a place for its master too, but doesn't count any folder that the source is
   inside.
 - In the key, `unset` means that a setting is missing, and `"unset"` that its value is that word.
@@ -55,4 +61,16 @@
 - An audit accepts only a file that this master could give a student, byte for byte. So it also
   reports a copy that's damaged, is from another master, has a forbidden pair, lacks a safe section,
   or has values that a student typed in. It takes an undecided section as dropped. It doesn't check a
-  copy's points, and it can't recognize an answer that's reworded or compressed inside a safe section.
+  copy's points, so one with no faults is clean. It can't recognize an answer or a repair that's
+  reworded or compressed inside a safe section.
+- An `accept` line needs only an owner that exists. One whose value the student was given never
+  repairs anything.
+- A key is malformed if it isn't UTF-8, has a line that no export would write there, lists no
+  students, or has names that a roster couldn't. Blank lines and Windows line ends are allowed, and
+  students may be removed or reordered. Its title, its master's hash, and what it says of changes,
+  answers and accepted repairs aren't compared with the master, which alone decides the scores.
+- `grade` takes a master's undecided section as dropped, as an audit does.
+- A cable is its two ends. So moving one is two pieces of damage, and a removed device costs a penalty
+  for itself and for each of its ports, cables and settings.
+- A hand-in that isn't a valid lab is `unreadable`, even if it also has answers. So is a folder or a
+  pipe under a student's name.
