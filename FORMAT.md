@@ -7,7 +7,7 @@ Masters and students' copies have the same format. A *number* is an unsigned LEB
 | 4 | `NLAB` |
 | 1 | The format's version, which is 1 |
 | a number | How many sections follow |
-| for each section | A tag of four ASCII letters or digits, a number for the size of its body, and the body |
+| for each section | A tag of four ASCII letters or digits, or `FAC+`, then a number for the size of its body, and the body |
 | 4 | The CRC-32 of everything before it, lowest byte first |
 
 No tag appears twice, and nothing follows the checksum.
@@ -35,8 +35,11 @@ records. A record is one number for each field, which is a string's place in the
 | `FUNP` | A cable that a fault removes | fault, port, port | no |
 | `FPLG` | A cable that a fault adds | fault, port, port | no |
 | `FAVD` | A forbidden pair | fault, fault | no |
+| `FAC+` | A setting that's accepted as a fault's repair | fault, device or port, key, value | no |
 | `FHNT` | A hint for those who get a fault | fault, text | no |
 | `FANS` | A fault's worked answer | fault, text | no |
+
+`FAC+` was added later. Its `+` keeps it apart from any unknown section in an older file.
 
 ## Unknown sections
 Another program may add a section with any other tag. It mustn't refer to the pool, because each

@@ -50,6 +50,7 @@ answer "A ping takes one hop."     # only for the key
 fault wrong-port 2                 # a name and its points. Indented lines belong to it.
   unplug pc1:eth0 pc2:eth0
   plug pc1:eth0 pc2:eth1
+  accept pc2:eth1 enabled yes      # a setting that also repairs it, alone
   hint "Look at the link lights."  # only for students who get this fault
   answer "Move the cable to pc2:eth0."
 

@@ -132,7 +132,8 @@ fn as_student_sees(record: Record) -> Record? {
     :fault_set => Record { kind: :setting, fields: copy fields[1..] }
     :fault_plug => Record { kind: :cable, fields: fields[1..].sorted() }
     :fault_hint => Record { kind: :hint, fields: copy fields[1..] }
-    :answer | :fault | :fault_unset | :fault_unplug | :fault_avoid | :fault_answer => none
+    :answer | :fault | :fault_unset | :fault_unplug | :fault_avoid | :fault_accept
+      | :fault_answer => none
   }
 }
 

@@ -93,6 +93,16 @@ test "the right value in another record, or another fault's hint, is found" {
   expect audited(source.build(slow_copy + "hint crawl\n".repeat(20))) == [:too_many_records]
 }
 
+test "an accepted repair is found as a record, in the pool or as a setting" {
+  master = master_source.replace("hint crawl", "hint crawl\n  accept r duplex full")
+  expect audited(file_with(slow_copy, icon), master) == []
+
+  found = audited(source.build(master), master)
+  expect found.has(:instructor_section("FAC+")) and found.has(:unused_text("full"))
+  expect audited(file_with(slow_copy + "setting r duplex full", icon), master)
+    == [:private_text("duplex"), :private_text("full")]
+}
+
 test "an unknown section has to be one that's marked safe, and to quote no answer" {
   expect audited_with(Section { tag: "ICON", body: "picture".bytes }) == []
   expect audited_with(Section { tag: "ICON", body: "changed".bytes })

@@ -6,7 +6,10 @@ import leb128
 const magic = "NLAB"
 const version: u8 = 1
 
-pub type Tag = Text where it.size == 4 and it.bytes.all(byte => byte.is_letter() or byte.is_digit())
+// An older file may use any letters and digits for an unknown section, so the tag that was added
+// for accepted repairs has a character that those can't.
+pub type Tag = Text
+  where it.size == 4 and (it == "FAC+" or it.bytes.all(byte => byte.is_letter() or byte.is_digit()))
 
 pub data Section { tag: Tag, body: List<u8> }
 

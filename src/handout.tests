@@ -62,3 +62,8 @@ test "an undecided section blocks the file, a safe one is copied and a dropped o
   expect container.decode(file)
     == container.decode(file_for("", 1)) + [Section { tag: "ICON", body: [1, 2] }]
 }
+
+test "an accepted repair changes nothing in a student's file" {
+  points = each(0..=3)
+  expect file_for("\n  accept r:c vlan OTHER", points) == file_for("", points)
+}

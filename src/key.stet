@@ -4,7 +4,7 @@ import sha256
 import ./draw { Draw }
 import ./lab { Lab }
 import ./listing { quoted, word }
-import ./network { Change, Network, Slot }
+import ./network { Change, Network, Setting, Slot }
 
 // Says how to make the same files again, and gives the answers that are common to all of them.
 pub fn heading(lab: Lab, master_bytes: [u8], seed: Str, points: Size) -> Text {
@@ -22,6 +22,10 @@ pub fn entry(lab: Lab, file_name: Str, file: [u8], draw: Draw) -> Text {
   for fault in draw.faults {
     text.add("  Fault {word(fault.name)}, {fault.points.with_noun("point", "points")}\n")
     for change in fault.changes { text.add("    {describe(change, lab.network)}\n") }
+    for setting in fault.accepts {
+      text.add("    Also accepted: {describe_accepted(setting)}\n")
+    }
+
     text.add(answer_lines(lab, fault.name, "    "))
   }
 
@@ -52,6 +56,10 @@ fn describe_setting(slot: Slot, planted: Str?, working: Network) -> Text {
   found = describe_value(planted)
   right = describe_value(working.settings.get(slot))
   "Setting {word(slot.owner)} {word(slot.key)} is {found}, and should be {right}"
+}
+
+fn describe_accepted(setting: Setting) -> Text {
+  "{word(setting.slot.owner)} {word(setting.slot.key)} {describe_value(setting.value)}"
 }
 
 const no_value = "unset"

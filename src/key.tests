@@ -19,8 +19,11 @@ const master = """
     unplug r:a r:b
     plug r:a r:c
     answer "Undo it"
+    accept r:c mode "any port"
+    accept r acl unset
   fault other 1
     set r mtu 8
+    accept r mtu 1400
     answer "Not drawn"
   """
 
@@ -48,6 +51,8 @@ test "the key gives each change, what's right, and the answers to what was drawn
         Setting r speed is unset, and should be 100
         The cable from r:a to r:b is missing
         The cable from r:a to r:c shouldn't be there
+        Also accepted: r:c mode "any port"
+        Also accepted: r acl "unset"
         Answer: "Undo it"
 
     """

@@ -1,6 +1,6 @@
 // A whole lab, put together from its records and checked. A student's copy is a lab with no faults
 // and no answers.
-import ./network { Change, Network, Slot }
+import ./network { Change, Network, Setting, Slot }
 import ./records { Kind, Mistake, Record }
 
 pub const max_points = 65_535
@@ -12,6 +12,7 @@ pub data Fault {
   points: Points,
   changes: List<Change> = [],  // Its cables are unplugged before any are plugged in.
   avoids: List<Text> = [],
+  accepts: List<Setting> = [],  // Each of these repairs it alone.
   hints: List<Text> = [],
 }
 
@@ -65,6 +66,8 @@ pub spec fn Fault.says(self, record: Record) -> Bool {
     :fault_unplug => @changes.has(:unplug(fields[1], fields[2]))
     :fault_plug => @changes.has(:plug(fields[1], fields[2]))
     :fault_avoid => @avoids.has(fields[1])
+    :fault_accept =>
+      @accepts.has(Setting { slot: Slot { owner: fields[1], key: fields[2] }, value: fields[3] })
     :fault_hint => @hints.has(fields[1])
     else => false
   }
@@ -158,6 +161,7 @@ fn Lab.add(edit self, record: Record) {
     :fault_unplug => @add_change(name, :unplug(fields[1], fields[2]))
     :fault_plug => @add_change(name, :plug(fields[1], fields[2]))
     :fault_avoid => @add_avoid(name, fields[1])
+    :fault_accept => @add_accept(name, Slot { owner: fields[1], key: fields[2] }, fields[3])
     :fault_hint => @fault(name).hints.push(fields[1])
     :fault_answer => @answers.push(Answer { fault: name, text: fields[1] })
   }
@@ -182,6 +186,11 @@ fn Lab.add_avoid(edit self, name: Str, other: Str) {
   @check_fault_exists(other)
   if other == name { fail Mistake { message: "a fault can't avoid itself" } }
   @fault(name).avoids.push(other)
+}
+
+fn Lab.add_accept(edit self, name: Str, slot: Slot, value: Str) {
+  @network.check_owner(slot)
+  @fault(name).accepts.push(Setting { slot, value })
 }
 
 fn Lab.check_fault_exists(self, name: Str) {

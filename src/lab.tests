@@ -59,3 +59,9 @@ test "a mistake in a fault is reported at its record" {
   expect mistake_in("fault_avoid f f") == "a fault can't avoid itself"
   expect mistake_in("fault_set f r mtu 8") == "this fault already changes that"
 }
+
+test "an accepted setting belongs to a fault, and to a device or a port" {
+  expect mistake_in("fault_accept f r speed 10") == "none"
+  expect mistake_in("fault_accept g r mtu 1400") == "there's no fault g"
+  expect mistake_in("fault_accept f r:a mtu 1400") == "there's no device or port r:a"
+}

@@ -14,6 +14,7 @@ test "a fault's lines are listed below it, and unknown sections last" {
     fault f 1
       set r k ""
       avoid g
+      accept r k "any value"
 
     fault g 2
       set r k "#2"

@@ -6,6 +6,8 @@ import ./records { Mistake, Record }
 // Where a setting is kept. Its owner is a device or a port.
 pub data Slot { owner: Text, key: Text }
 
+pub data Setting { slot: Slot, value: Text }
+
 pub type Change = set(Slot, Text) | unset(Slot) | unplug(Text, Text) | plug(Text, Text)
 
 pub type Network {
@@ -75,7 +77,7 @@ pub fn Network.check_change(self, change: Change, earlier: [Change]) {
   }
 }
 
-fn Network.check_owner(self, slot: Slot) {
+pub fn Network.check_owner(self, slot: Slot) {
   if not @models.has(slot.owner) and not @ports.has(slot.owner) {
     refuse("there's no device or port {slot.owner}")
   }

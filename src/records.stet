@@ -20,6 +20,7 @@ pub table Kind | tag: Str | keyword: Str | field_count: Size | operands: Str    
   fault_unplug | "FUNP"   | "unplug"     | 3                 | "PORT PORT"       | :fault
   fault_plug   | "FPLG"   | "plug"       | 3                 | "PORT PORT"       | :fault
   fault_avoid  | "FAVD"   | "avoid"      | 2                 | "FAULT"           | :fault
+  fault_accept | "FAC+"   | "accept"     | 4                 | "OWNER KEY VALUE" | :fault
   fault_hint   | "FHNT"   | "hint"       | 2                 | "TEXT"            | :fault
   fault_answer | "FANS"   | "answer"     | 2                 | "TEXT"            | :fault
 }

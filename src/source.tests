@@ -48,7 +48,8 @@ test "a mistake is reported with its line" {
 }
 
 test "a section needs a free tag, a decision and contents" {
-  expect mistake_in("section {each("ANSW", "STRS", "MARK")} safe hex 00").ends_with("is taken")
+  expect mistake_in("section {each("ANSW", "STRS", "MARK", "FAC+")} safe hex 00")
+    .ends_with("is taken")
   expect mistake_in("section ICON safe hex 00\nsection ICON drop hex 01")
     == "2: the tag ICON is taken"
   operands = each(
