@@ -16,6 +16,7 @@ pub type Finding =
   | instructor_section(Tag)
   | uncleared_section(Tag)
   | answer_in_section(Tag)
+  | repair_in_section(Tag)
   | answer_text(Text)
   | unused_text(Text)
   | private_text(Text)
@@ -31,6 +32,7 @@ pub fn Finding.message(self) -> Text {
     :instructor_section(tag) => "section {tag} is only for the instructor"
     :uncleared_section(tag) => "unknown section {tag} isn't one that the master marks safe"
     :answer_in_section(tag) => "section {tag} is marked safe, but quotes a worked answer"
+    :repair_in_section(tag) => "section {tag} is marked safe, but quotes an accepted repair"
     :answer_text(text) => "the pool has a worked answer: {quoted(text)}"
     :unused_text(text) => "the pool has a string that no student's record uses: {quoted(text)}"
     :private_text(text) => "the pool has a string that the master gives no student: {quoted(text)}"
@@ -53,6 +55,7 @@ pub type Auditor {
   public_texts: Set<Text>,  // those that some student could get
   secret_answers: Set<Text>,
   quotes: List<Quote>,
+  quoting_repairs: List<Tag>,  // the safe sections that quote an accepted repair
 }
   claim has_every_quote(@quotes, @master)
 
@@ -93,8 +96,17 @@ pub fn Auditor.new(master: LabFile) -> Auditor {
   public_texts = texts_students_see(master.records)
   answers = master.lab.answers.map(answer => answer.text).filter(text => not text.is_empty())
   secret_answers = Set.of(answers.filter(text => not public_texts.has(text)))
-  quotes = quotes_in(handout.marked_safe(master.extras), answers)
-  Auditor { master, public_texts, secret_answers, quotes }
+  safe = handout.marked_safe(master.extras)
+  quotes = quotes_in(safe, answers)
+  quoting_repairs = quotes_in(safe, accepted_repairs(master.records)).map(quote => quote.tag)
+  Auditor { master, public_texts, secret_answers, quotes, quoting_repairs }
+}
+
+// Returns each as OWNER KEY VALUE, since a value alone could be in a section for any reason.
+fn accepted_repairs(sources: [Record]) -> List<Text> {
+  sources
+    .filter(record => record.kind is :fault_accept)
+    .map(record => record.fields[1..].map(listing.word).join(" "))
 }
 
 fn quotes_in(sections: [Section], answers: [Text]) -> List<Quote> {
@@ -199,7 +211,12 @@ fn Auditor.check_section(self, section: Section, pooled: Pooled) -> Finding? {
   if extras.is_instructors(tag) { return :instructor_section(tag) }
   if extras.is_known(tag) { return none }
   if not @master.extras.has(Extra { section, decision: :safe }) { return :uncleared_section(tag) }
-  if @gives_away_answer(tag, pooled.strings) { :answer_in_section(tag) } else { none }
+  @check_quotes(tag, pooled.strings)
+}
+
+fn Auditor.check_quotes(self, tag: Tag, given: [Text]) -> Finding? {
+  if @gives_away_answer(tag, given) { return :answer_in_section(tag) }
+  if @quoting_repairs.has(tag) { :repair_in_section(tag) } else { none }
 }
 
 // Returns true if the safe section quotes an answer that isn't among the texts given anyway.
@@ -215,8 +232,7 @@ pub fn Auditor.warnings(self) -> List<Finding> {
     .flat_map(record => record.fields)
 
   handout.marked_safe(@master.extras)
-    .filter(section => @gives_away_answer(section.tag, given_to_all))
-    .map(section => Finding.answer_in_section(section.tag))
+    .filter_map(section => @check_quotes(section.tag, given_to_all))
 }
 
 fn Auditor.check_strings(self, pooled: Pooled) -> List<Finding> {

@@ -143,6 +143,16 @@ test "a quoted answer is warned of unless all get it anyway, and found unless th
   expect auditor.findings(file) == if has_finding { found } else { [] }
 }
 
+test "a safe section that quotes an accepted repair is warned of and found, but its value alone isn't" {
+  (body, is_found) = each(("Also accepted: r duplex full", true), ("The room is full", false))
+  lines = master_source.replace("hint crawl", "hint crawl\n  accept r duplex full")
+  master = lab_file.read(source.build(lines + "\nsection HELP safe text \"{body}\""))
+  auditor = Auditor.new(master)
+  found: List<Finding> = if is_found { [:repair_in_section("HELP")] } else { [] }
+  expect auditor.warnings() == found
+  expect auditor.findings(handout.copy_with(master, [])) == found
+}
+
 test "an order that points at the fault is found" {
   reordered = "title T\ndevice r router\nsetting r speed 100\nsetting r mtu 9\n"
   expect audited(file_with(reordered + "hint shared\nhint fragments", icon)) == [:unusual_layout]
