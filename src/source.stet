@@ -109,7 +109,7 @@ const word_ends = ascii_set(" \t\"")
 const string_stops = ascii_set("\"\\")
 
 // A word is bare, or a JSON string. A # where a word could begin starts a comment.
-fn split_words(line: Str) -> List<Text> {
+pub fn split_words(line: Str) -> List<Text> {
   var input = scan.new(line), words = List<Text>()
   loop {
     input.skip_while(blank)

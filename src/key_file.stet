@@ -1,0 +1,105 @@
+// A key that an export wrote, read back. Its answers and its words for the changes aren't kept,
+// since the master's may have been reworded since then.
+import codec
+import ./roster
+import ./source
+
+pub data KeyFile { seed: Text, points: Size, entries: List<Entry> }
+pub data Entry { student: Text, fingerprint: Text, faults: List<ListedFault> }
+pub data ListedFault { name: Text, points: Int }
+
+pub data InvalidKey { message: Text }
+
+pub fn read(bytes: [u8]) -> KeyFile {
+  text = bytes.utf8() else fail InvalidKey { message: "it isn't UTF-8 text" }
+  var reader = Reader { lines: text.lines() }
+  _ = reader.required("Key to ", rest => copy try rest.strip_suffix(". Keep it from students."))
+  _ = reader.required("Master's SHA-256: ", parse_fingerprint)
+  seed = reader.required("Seed: ", parse_word)
+  points = reader.required("Points: ", digits => Size.of(try digits.parse_digits(10)))
+  while reader.optional("Answer: ", parse_answer) is not none {}
+
+  var entries: List<Entry> = [reader.entry()]
+  while reader.peek() is not none { entries.push(reader.entry()) }
+  check_students(entries.map(entry => entry.student))
+  KeyFile { seed, points, entries }
+}
+
+fn check_students(students: [Text]) {
+  // The blank line keeps the start of the first name from being taken for a byte-order mark.
+  listed = roster.parse("\n" + students.join("\n")) catch e {
+    fail InvalidKey { message: e.message }
+  }
+
+  if listed != students {
+    fail InvalidKey { message: "it has a name that no roster could give" }
+  }
+}
+
+type Reader { lines: List<Str>, at: Size = 0 }
+
+fn Reader.entry(edit self) -> Entry {
+  student = @required("", name => copy try name.strip_suffix(roster.extension))
+  fingerprint = @required("  SHA-256: ", parse_fingerprint)
+  var faults = List<ListedFault>()
+  while @optional("  Fault ", parse_fault) is some(fault) {
+    faults.push(fault)
+    while @optional("    ", parse_detail) is not none {}
+  }
+
+  Entry { student, fingerprint, faults }
+}
+
+// Passes over blank lines, and returns the next one.
+fn Reader.peek(edit self) -> Text? {
+  while @lines.get(@at) is some(line) and line.is_blank() { @at += 1 }
+  @lines.get(@at)
+}
+
+// Takes the next line if it has the prefix, and the rest of it can be parsed.
+fn Reader.optional<T: Owned>(edit self, prefix: Str, parse: fn(Str) -> T?) -> T? {
+  line = try @peek()
+  value = try parse(try line.strip_prefix(prefix))
+  @at += 1
+  value
+}
+
+fn Reader.required<T: Owned>(edit self, prefix: Str, parse: fn(Str) -> T?) -> T {
+  @optional(prefix, parse) else {
+    message = if @peek() is none { "it ends too soon" } else { "line {@at + 1} isn't as expected" }
+    fail InvalidKey { message }
+  }
+}
+
+fn parse_fingerprint(text: Str) -> Text? {
+  digest = try codec.from_hex(text)
+  if digest.size == 32 { codec.hex(digest) } else { none }
+}
+
+fn parse_word(text: Str) -> Text? {
+  words = source.split_words(text) catch _ { return none }
+  if words is [word] { word } else { none }
+}
+
+// The closing quote tells an answer from the file of a student whose name begins "Answer: ".
+fn parse_answer(text: Str) -> Text? {
+  if text.ends_with("\"") { parse_word(text) } else { none }
+}
+
+// Reads text such as `"no dns", 1,200 points`.
+fn parse_fault(text: Str) -> ListedFault? {
+  (before, count) = (try text.trim_suffix("s").strip_suffix(" point")).cut_last(' ')
+  name = try parse_word(try before.strip_suffix(","))
+  ListedFault { name, points: try (try count).replace(",", "").parse_digits(10) }
+}
+
+// Reads a change, an accepted repair or an answer.
+fn parse_detail(text: Str) -> Text? {
+  if text.strip_prefix("Answer: ") is some(answer) { return parse_answer(answer) }
+  is_detail = (text.starts_with("Setting ") and text.contains(", and should be "))
+    or (text.starts_with("The cable from ")
+      and (text.ends_with(" is missing") or text.ends_with(" shouldn't be there")))
+    or text.starts_with("Also accepted: ")
+
+  if is_detail { text } else { none }
+}

@@ -1,0 +1,89 @@
+import ./draw { Deck }
+import ./handout
+import ./key
+import ./lab_file
+import ./listing { word }
+
+// Everyone gets both faults.
+const master_source = """
+  title T
+  device r router
+  port r:a
+  port r:b
+  port r:c
+  cable r:a r:b
+  answer "For all"
+  fault moved 1
+    unplug r:a r:b
+    plug r:a r:c
+  fault slow 1200
+    set r speed 10
+    accept r duplex full
+    answer "Undo it"
+
+  """
+
+fn key_for(lines: Str, students: [Text], seed: Str = "spring", points: Size = 1201) -> Text {
+  master = lab_file.read(source.build(lines))
+  var deck = Deck.new(master.lab.faults.values())
+  var text = key.heading(master.lab, "", seed, points)
+  for student in students {
+    draw = deck.draw(points, seed, student) else panic("there's no such draw")
+    text.add(key.entry(master.lab, "{student}.lab", handout.student_file(master, draw), draw))
+  }
+
+  text
+}
+
+fn mistake_in(text: [u8]) -> Text {
+  _ = read(text) catch e { return e.message }
+  "none"
+}
+
+test "a key reads back, whatever its words and its students' names are" (text: Text, names: Text) {
+  lines = master_source
+    + "  answer {word(text)}\nanswer {word(text)}\n"
+    + "fault {word("_" + text)} 5000\n  set r {word(text)} {word(text)}"
+  students = roster.parse("ann\n" + names) catch _ { ["ann"] }
+  found = read(key_for(lines, students, text, 5000))
+  expect found.seed == text and found.points == 5000
+  expect found.entries.map(entry => entry.student) == students
+  expect found.entries.all(
+    entry => entry.faults == [ListedFault { name: "_" + text, points: 5000 }]
+  )
+}
+
+test "a student's name can look like any other line, and they may have no faults" {
+  student = each("Answer: x", `Answer: "x" #`, "Fault a, 1 point", "Seed: x", "a.lab", `"Lee", Fay`)
+  found = read(key_for(master_source, [student, "bo"], points: each(0, 1201)))
+  expect found.entries.map(entry => entry.student) == [student, "bo"]
+}
+
+test "a key that was saved on Windows reads the same" {
+  text = key_for(master_source, ["ann", "bo"])
+  expect read("\u{feff}" + text.replace("\n", "\r\n") + "\r\n") == read(text)
+}
+
+test "a malformed key is refused" {
+  text = key_for(master_source, ["ann", "bo"], points: 1200)
+  expect mistake_in(text) == "none"
+  expect mistake_in(concat([text, [0xff]])) == "it isn't UTF-8 text"
+  expect mistake_in("") == "it ends too soon"
+  expect mistake_in(key_for(master_source, [])) == "it ends too soon"
+  expect mistake_in(text + "\ncy.lab\n") == "it ends too soon"
+  expect mistake_in(master_source) == "line 1 isn't as expected"
+  expect mistake_in(text.replace("Seed: spring", "Seed: a b")) == "line 3 isn't as expected"
+  expect mistake_in(text.replace("Points: ", "Points: -")) == "line 4 isn't as expected"
+  expect mistake_in(text.replace("  SHA-256: ", "  SHA-256: 00")) == "line 8 isn't as expected"
+  expect mistake_in(text.replace("1,200", "many")) == "line 9 isn't as expected"
+  expect mistake_in(text[..text.size - 4]) == "line 19 isn't as expected"
+  expect mistake_in(text + "    stray\n") == "line 20 isn't as expected"
+}
+
+test "a key's names have to be ones that a roster could give" {
+  text = key_for(master_source, ["ann", "bo"])
+  expect mistake_in(text.replace("bo.lab", "Ann.lab")) == "Ann is listed twice"
+  expect mistake_in(text.replace("bo.lab", "../bo.lab")).starts_with("a name can't begin")
+  expect mistake_in(text.replace("bo.lab", each(".lab", " bo.lab", "#bo.lab")))
+    == "it has a name that no roster could give"
+}
