@@ -32,7 +32,7 @@ pub fn entry(lab: Lab, file_name: Str, file: [u8], draw: Draw) -> Text {
   text
 }
 
-fn fingerprint(bytes: [u8]) -> Text { codec.hex(sha256.sha256(bytes)) }
+pub fn fingerprint(bytes: [u8]) -> Text { codec.hex(sha256.sha256(bytes)) }
 
 fn answer_lines(lab: Lab, fault: Text?, indent: Str) -> Text {
   var text = ""

@@ -1,6 +1,11 @@
 // A key that an export wrote, read back. Its answers and its words for the changes aren't kept,
 // since the master's may have been reworded since then.
 import codec
+import ./draw { Deck }
+import ./handout
+import ./key
+import ./lab { Fault }
+import ./lab_file { LabFile }
 import ./roster
 import ./source
 
@@ -9,6 +14,45 @@ pub data Entry { student: Text, fingerprint: Text, faults: List<ListedFault> }
 pub data ListedFault { name: Text, points: Int }
 
 pub data InvalidKey { message: Text }
+
+// A student's faults, as the master has them now.
+pub data Assignment { student: Text, faults: List<Fault> }
+
+// Draws each student's faults again, and fails unless they and the file are as listed. The students
+// and their faults keep the key's order.
+pub fn KeyFile.assignments(self, master: LabFile) -> List<Assignment> {
+  var deck = Deck.new(master.lab.faults.values()), assignments = List<Assignment>()
+  for entry in @entries {
+    drawn = deck.draw(@points, @seed, entry.student)
+      else fail InvalidKey { message: "no allowed set of the master's faults makes its points" }
+
+    assignments.push(entry.assignment(master, drawn.faults))
+  }
+
+  assignments
+}
+
+fn Entry.assignment(self, master: LabFile, drawn: [Fault]) -> Assignment {
+  if key.fingerprint(handout.copy_with(master, drawn)) != @fingerprint {
+    fail InvalidKey { message: "the master gives {@student} a different file" }
+  }
+
+  faults = as_listed(drawn, @faults)
+    else fail InvalidKey { message: "the master gives {@student} faults of other names or points" }
+
+  Assignment { student: @student, faults }
+}
+
+// Returns the faults in the order that they're listed, or none unless each is listed exactly once.
+fn as_listed(drawn: [Fault], listed: [ListedFault]) -> List<Fault>? {
+  var left = copy drawn, ordered = List<Fault>()
+  for wanted in listed {
+    at = try left.find_where(fault => fault.name == wanted.name and fault.points == wanted.points)
+    ordered.push(left.remove(at))
+  }
+
+  if left.is_empty() { ordered } else { none }
+}
 
 pub fn read(bytes: [u8]) -> KeyFile {
   text = bytes.utf8() else fail InvalidKey { message: "it isn't UTF-8 text" }

@@ -1,7 +1,3 @@
-import ./draw { Deck }
-import ./handout
-import ./key
-import ./lab_file
 import ./listing { word }
 
 // Everyone gets both faults.
@@ -86,4 +82,50 @@ test "a key's names have to be ones that a roster could give" {
   expect mistake_in(text.replace("bo.lab", "../bo.lab")).starts_with("a name can't begin")
   expect mistake_in(text.replace("bo.lab", each(".lab", " bo.lab", "#bo.lab")))
     == "it has a name that no roster could give"
+}
+
+fn assigned(key_text: Str, lines: Str) -> List<Assignment> {
+  master = lab_file.read(source.build(lines)) catch _ { panic("the master is invalid") }
+  read(key_text).assignments(master)
+}
+
+fn mismatch(key_text: Str, lines: Str) -> Text {
+  _ = assigned(key_text, lines) catch e { return e.message }
+  "none"
+}
+
+test "a key outlasts changes to the master that no student would see" {
+  lines = master_source.replace("Undo it", "Reworded").replace("duplex full", "duplex half")
+  found = assigned(key_for(master_source, ["bo", "ann"]), lines + "section NOTE undecided hex 00")
+  expect found.map(assignment => assignment.student) == ["bo", "ann"]
+  expect found[0].faults.flat_map(fault => fault.accepts).map(setting => setting.value) == ["half"]
+}
+
+test "a key is refused if the master gives another file, or other names or points" {
+  text = key_for(master_source, ["ann"])
+  other_faults = "the master gives ann faults of other names or points"
+  expect mismatch(text, master_source + each("hint new", "section NOTE safe hex 00"))
+    == "the master gives ann a different file"
+  expect mismatch(text, master_source.replace("fault slow", "fault crawl")) == other_faults
+  expect mismatch(text, master_source.replace("moved 1", "moved 2").replace("1200", "1199"))
+    == other_faults
+  expect mismatch(text, master_source.replace("1200", "7"))
+    == "no allowed set of the master's faults makes its points"
+}
+
+test "the key lists each of a student's faults once, and decides their order" {
+  text = key_for(master_source, ["ann"])
+  heading = text.cut_text("  Fault").0
+  lines: List<Text> = ["", "  Fault moved, 1 point\n", "  Fault slow, 1,200 points\n"]
+  picks: List<Int> = [each(0..3), each(0..3), each(0..3)]
+  edited = heading + picks.map(at => lines[at]).join("")
+  names = assigned(edited, master_source)[0].faults.map(fault => fault.name).join(" ") catch _ {
+    "refused"
+  }
+
+  expect names == match picks.filter(at => at > 0) {
+    [1, 2] => "moved slow"
+    [2, 1] => "slow moved"
+    else => "refused"
+  }
 }
