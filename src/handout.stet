@@ -156,7 +156,7 @@ fn hints_of(planted: [Fault]) -> List<Text> {
   planted.flat_map(fault => fault.hints)
 }
 
-fn faulty_network(working: Network, planted: [Fault]) -> Network {
+pub fn faulty_network(working: Network, planted: [Fault]) -> Network {
   claim identical(result.models, working.models) and identical(result.ports, working.ports)
 
   // It has each fault, which the working network hasn't, and it differs in nothing else.
