@@ -43,7 +43,7 @@ fn answer_lines(lab: Lab, fault: Text?, indent: Str) -> Text {
   text
 }
 
-fn describe(change: Change, working: Network) -> Text {
+pub fn describe(change: Change, working: Network) -> Text {
   match change {
     :set(slot, value) => describe_setting(slot, value, working)
     :unset(slot) => describe_setting(slot, none, working)

@@ -1,0 +1,84 @@
+// Grades the file that a student hands in, and puts the grade into words.
+import csv
+import ./key
+import ./lab { Fault }
+import ./lab_file
+import ./listing { word }
+import ./network { Change, Network }
+import ./scoring { Item, Penalty }
+
+pub table Status | words: Str {
+  graded         | "graded"
+  missing        | "missing"
+  unreadable     | "unreadable"
+  has_answers    | "has answers"
+}
+
+pub data Grade { status: Status, points: Int = 0, details: List<Text> = [] }
+
+pub fn grade(working: Network, planted: [Fault], hand_in: [u8], penalty: Penalty) -> Grade {
+  file = lab_file.read(hand_in) catch _ { return Grade { status: :unreadable } }
+  if not (file.lab.faults.is_empty() and file.lab.answers.is_empty()) {
+    return Grade { status: :has_answers }
+  }
+
+  found = file.lab.network
+  score = scoring.score(working, planted, found, penalty)
+  details = fault_lines(planted, score.is_repaired) + damage_lines(score.damage, working, found)
+  Grade { status: :graded, points: score.points, details }
+}
+
+fn fault_lines(planted: [Fault], is_repaired: [Bool]) -> List<Text> {
+  List.filled_by(planted.size, at => {
+    verdict = if is_repaired[at] { "Repaired" } else { "Unrepaired" }
+    "{verdict} {word(planted[at].name)}, {planted[at].points.with_noun("point", "points")}"
+  })
+}
+
+const max_damage_lines = 20
+
+fn damage_lines(damage: Set<Item>, working: Network, found: Network) -> List<Text> {
+  var lines = damage.map(item => "Damage: {describe(item, working, found)}")
+  lines.sort()
+  lines.truncate(max_damage_lines)
+  if damage.size > max_damage_lines { lines.push("And {damage.size - max_damage_lines} more") }
+  lines
+}
+
+fn describe(item: Item, working: Network, found: Network) -> Text {
+  change: Change = match item {
+    :device(name) => {
+      if found.models.get(name) is some(model) and working.models.get(name) is some(right) {
+        return "Device {word(name)} is {word(model)}, and should be {word(right)}"
+      }
+
+      return "Device {word(name)} {describe_presence(found.models.has(name))}"
+    }
+    :port(name) => return "Port {word(name)} {describe_presence(found.ports.has(name))}"
+    :cable(a, b) => if found.peers.get(a) == b { :plug(a, b) } else { :unplug(a, b) }
+    :setting(slot) => if found.settings.get(slot) is some(value) {
+      :set(slot, value)
+    } else {
+      :unset(slot)
+    }
+  }
+
+  key.describe(change, working)
+}
+
+fn describe_presence(is_there: Bool) -> Str {
+  if is_there { "shouldn't be there" } else { "is missing" }
+}
+
+pub fn Grade.text(self, student: Str, out_of: Int) -> Text {
+  status = if @status is :graded { "" } else { ", {@status.words}" }
+  "{student}: {@points} of {out_of}{status}\n" + @details.map(line => "  {line}\n").join("")
+}
+
+pub const csv_header = "student,score,out_of,status\n"
+
+pub fn Grade.csv_row(self, student: Str, out_of: Int) -> Text {
+  var row = ""
+  csv.add_exact_row(edit row, [student, "{@points}", "{out_of}", @status.words], ',', :lf)
+  row
+}
