@@ -10,12 +10,15 @@ import ./audit { Auditor }
 import ./container
 import ./draw { Deck, Draw }
 import ./extras { Decision }
+import ./grading { Grade }
 import ./handout
 import ./key
+import ./key_file { Assignment }
 import ./lab { Fault }
 import ./lab_file { LabFile }
 import ./listing
 import ./roster
+import ./scoring { Penalty }
 import ./source
 
 // Makes students' copies of a network lab, each with its own faults and none of the answers.
@@ -26,6 +29,7 @@ type Command =
   | mark(master: cli.File, tag: Text, decision: Decision)
   | export(master: cli.File, Export)  // write a file for each student, and a key
   | audit(copies: Copies, Audit)      // look for leftovers in copies of a lab
+  | grade(master: cli.File, Grading)  // score the files that students hand in
 
 type Copies = List<cli.File> where it.size > 0
 
@@ -46,10 +50,18 @@ data Audit {
   master: cli.File,  // the master that they were made from
 }
 
+data Grading {
+  key: cli.File,         // the key that the export wrote
+  folder: cli.File,      // the folder that has NAME.lab for each student
+  penalty: Penalty = 1,  // the points that each piece of damage costs
+  csv: Bool,             // print only the scores, as CSV
+}
+
 Command is cli.Cli
 Build is cli.Cli { out as "-o --out MASTER" }
 Export is cli.Cli { out as "-o --out FOLDER" }
 Audit is cli.Cli
+Grading is cli.Cli { folder as "--in FOLDER" }
 
 // The command won't do what was asked, for this reason.
 data Refusal { message: Text }
@@ -86,6 +98,7 @@ fn run(command: Command) -> u8 {
     :mark(master, tag, decision) => mark(master, tag, decision)
     :export(master, options) => export(master, options)
     :audit(copies, options) => return audit_copies(copies, options.master)
+    :grade(master, options) => grade_class(master, options)
   }
 
   0
@@ -317,6 +330,50 @@ fn audit_copies(copies: [cli.File], master_file: cli.File) -> u8 {
   }
 
   exit_code
+}
+
+fn grade_class(master_file: cli.File, options: Grading) {
+  master = read_lab(master_file)
+  key_bytes = io.read(options.key.path())
+  folder = io.Folder.open_to_read(options.folder.path())
+  names = folder.list_names()
+  assignments = key_file.read(key_bytes).assignments(master) catch e {
+    refuse("{options.key}: the key can't be used: {e.message}")
+  }
+
+  warn_of_other_files(names, assignments)
+  if options.csv { print(grading.csv_header) }
+  for assignment in assignments {
+    grade = grade_hand_in(folder, master, assignment, options.penalty)
+    student = assignment.student
+    out_of = assignment.faults.sum(fault => fault.points)
+    print(if options.csv { grade.csv_row(student, out_of) } else { grade.text(student, out_of) })
+  }
+}
+
+fn warn_of_other_files(names: [Text], assignments: [Assignment]) {
+  expected = Set.of(assignments.map(assignment => roster.file_name(assignment.student)))
+  for name in names {
+    if name.ends_with(roster.extension) and not expected.has(name) {
+      tell("warning: {name} isn't the file of any student in the key")
+    }
+  }
+}
+
+// A Folder follows no link, which could lead to a classmate's work, and opens no pipe.
+fn grade_hand_in(
+  folder: io.Folder,
+  master: LabFile,
+  assignment: Assignment,
+  penalty: Penalty,
+) -> Grade {
+  name = roster.file_name(assignment.student)
+  bytes = folder.read(name) catch e {
+    if e.reason is :link { tell("warning: {name} is a link, so it isn't read") }
+    return Grade { status: if e.reason is :missing { :missing } else { :unreadable } }
+  }
+
+  grading.grade(master.lab.network, assignment.faults, bytes, penalty)
 }
 
 fn read_lab(file: cli.File) -> LabFile { parse_lab(file, io.read(file.path())) }

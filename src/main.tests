@@ -364,3 +364,157 @@ test "a safe section that quotes an answer is exported with a warning, and fails
       == CommandResult { exit_code: 1, stdout: "out/bo.lab: {finding}" }
   })
 }
+
+// The example's key for the seed "autumn", as the program wrote it before it could grade.
+const older_key: Str = embed "../test/older-key.txt"
+const grade_command = "grade master.lab --key key --in in"
+
+fn edited(text: Str, edits: [(Text, Text)]) -> Text {
+  var result = copy text
+  for (before, after) in edits {
+    expect result.count(before) == 1
+    result = result.replace(before, after)
+  }
+
+  result
+}
+
+// Hands in the example's working network, with these edits.
+fn hand_in(student: Str, edits: [(Text, Text)] = []) {
+  write_file("in/{student}.txt", edited(example.cut_text("\nanswer").0, edits))
+  expect run_command("build in/{student}.txt -o in/{student}.lab") == CommandResult {}
+}
+
+// Since the export, the master has had an answer reworded and three repairs accepted.
+fn with_hand_ins(scene: fn()) {
+  with_master(() => {
+    write_file("key", older_key)
+    write_file("master.lab", source.build(edited(example, [
+      ("is unplugged", "has no cable"),
+      ("unset pc2 dns", "unset pc2 dns\n  accept pc2 dns 10.0.2.1"),
+      ("avoid wrong-vlan", "avoid wrong-vlan\n  accept sw1:p3 vlan 10"),
+      ("avoid wrong-gateway", "avoid wrong-gateway\n  accept r1:lan address 10.0.1.1/25"),
+    ])))
+
+    hand_in("ann", [
+      ("Branch office", "Branch office, repaired"),
+      ("pc1:eth0 sw1:p1", "sw1:p1 pc1:eth0"),
+      ("pc2:eth0 sw1:p2", "pc2:eth0 sw1:p3"),
+      ("vlan 99", "vlan 10"),
+    ])
+
+    hand_in("bo", [
+      ("cable pc2:eth0 sw1:p2", ""),
+      ("pc2 dns 10.0.2.10", "pc2 dns 10.0.2.1"),
+      ("10.0.1.1/24", "10.0.1.1/25"),
+      ("vlan 99", "vlan 10"),
+    ])
+
+    hand_in("carla", [
+      ("sw1 switch", "sw1 \"cheap hub\"\ndevice laptop pc\nport laptop:eth0"),
+      ("r1:dmz web:eth0", "web:eth0 r1:dmz\ncable sw1:p3 laptop:eth0"),
+      ("pc2 dns 10.0.2.10", "pc2 dns 8.8.8.8"),
+      ("setting web gateway 10.0.2.1", ""),
+    ])
+
+    hand_in("dev", [("setting pc2 dns 10.0.2.10", `answer "Put sw1:p8 in VLAN 10."`)])
+    write_file("in/eve.lab", "I fixed the mask and the cable.\n")
+    write_file("in/final-copy.lab", "Not from anyone in the key.\n")
+    scene()
+  })
+}
+
+const stray_warning = "labmaker: warning: final-copy.lab isn't the file of any student in the key\n"
+
+test "grade scores each student in an older key, and says why" with scenarios {
+  stdout = """
+    ann: 5 of 5
+      Repaired wrong-gateway, 2 points
+      Repaired wrong-socket, 3 points
+    bo: 1 of 5
+      Repaired no-dns, 2 points
+      Unrepaired wrong-socket, 3 points
+      Damage: Setting r1:lan address is 10.0.1.1/25, and should be 10.0.1.1/24
+    carla: 0 of 5
+      Repaired loose-cable, 1 point
+      Unrepaired no-dns, 2 points
+      Repaired wrong-gateway, 2 points
+      Damage: Device laptop shouldn't be there
+      Damage: Device sw1 is "cheap hub", and should be switch
+      Damage: Port laptop:eth0 shouldn't be there
+      Damage: Setting web gateway is unset, and should be 10.0.2.1
+      Damage: The cable from laptop:eth0 to sw1:p3 shouldn't be there
+    dev: 0 of 5, has answers
+    eve: 0 of 5, unreadable
+    Lee, Fay: 0 of 5, missing
+
+    """
+
+  with_hand_ins(() => {
+    expect run_command(grade_command) == CommandResult { stdout, stderr: stray_warning }
+  })
+}
+
+test "grade prints CSV, and takes another penalty" with scenarios {
+  stdout = """
+    student,score,out_of,status
+    ann,5,5,graded
+    bo,2,5,graded
+    carla,3,5,graded
+    dev,0,5,has answers
+    eve,0,5,unreadable
+    "Lee, Fay",0,5,missing
+
+    """
+
+  with_hand_ins(() => {
+    expect run_command("{grade_command} --penalty 0 --csv")
+      == CommandResult { stdout, stderr: stray_warning }
+  })
+}
+
+test "grade gives no scores if any part of the key is wrong" with scenarios {
+  (text, reason) = each(
+    (older_key.replace("autumn", "winter"), "the master gives ann a different file"),
+    (older_key.replace("9c643d2c", "00000000"), "the master gives eve a different file"),
+    (older_key + "stray", "line 68 isn't as expected"),
+  )
+
+  with_hand_ins(() => {
+    write_file("key", text)
+    for option in ["", " --csv"] {
+      expect run_command(grade_command + option) == refusal("key: the key can't be used: {reason}")
+    }
+  })
+}
+
+test "grade exits with 2 for a wrong penalty, or if it can't read the master, the key or the folder"
+    with scenarios {
+  command = each(
+    "{grade_command} --penalty -1",
+    "{grade_command} --penalty 0.5",
+    "grade gone --key key --in in",
+    "grade master.lab --key gone --in in",
+    "grade master.lab --key key --in gone",
+    "grade master.lab --key key --in lab.txt",
+  )
+
+  with_hand_ins(() => {
+    result = run_command(command)
+    expect result.exit_code == 2 and result.stdout == ""
+  })
+}
+
+test "a link to a classmate's work earns nothing, and nor does a folder" with scenarios {
+  with_master(() => {
+    write_file("class", "ann\nbo\ncy")
+    expect run_command(export_command()).exit_code == 0
+    hand_in("cy")
+    file_details.make_symlink("cy.lab", "in/ann.lab")
+    write_file("in/bo.lab/file", "")
+    expect run_command("{grade_command} --csv") == CommandResult {
+      stdout: "student,score,out_of,status\nann,0,5,unreadable\nbo,0,5,unreadable\ncy,5,5,graded\n",
+      stderr: "labmaker: warning: ann.lab is a link, so it isn't read\n",
+    }
+  })
+}

@@ -1,4 +1,3 @@
-import ./draw { Deck }
 import ./lab { Lab }
 import ./lab_file
 import ./source
