@@ -6,6 +6,7 @@ import file_trees
 import io
 import printf
 import system
+import tasks
 import ./audit { Auditor }
 import ./container
 import ./draw { Deck, Draw }
@@ -343,12 +344,30 @@ fn grade_class(master_file: cli.File, options: Grading) {
 
   warn_of_other_files(names, assignments)
   if options.csv { print(grading.csv_header) }
+  limits = limits_for_hand_in(master)
   for assignment in assignments {
-    grade = grade_hand_in(folder, master, assignment, options.penalty)
     student = assignment.student
+    grade = tasks.isolated(limits, () => {
+      grade_hand_in(folder, master, assignment, options.penalty)
+    }) catch tasks.StopReport(stop) {
+      tell("warning: gave up on {roster.file_name(student)}: {stop}")
+      Grade { status: :unreadable }
+    }
+
     out_of = assignment.faults.sum(fault => fault.points)
     print(if options.csv { grade.csv_row(student, out_of) } else { grade.text(student, out_of) })
   }
+}
+
+// A small crafted file could use all of the memory, or hours of work, and so stop the rest of the
+// class. The limits grow with the master, to leave room for its own copies however large they are.
+fn limits_for_hand_in(master: LabFile) -> tasks.Limits {
+  bytes_per_field = 100  // roughly, besides its text
+  unpacked = master.records.sum(record => record.fields.sum(text => bytes_per_field + text.size))
+    + master.extras.sum(extra => extra.section.body.size)
+
+  scale = 1 + unpacked / (32 << 20)
+  tasks.Limits { cpu: :total(10s * scale), memory: scale << 30 }
 }
 
 fn warn_of_other_files(names: [Text], assignments: [Assignment]) {

@@ -1,5 +1,5 @@
 #!/usr/bin/env python3
-"""Exports a large lab to a large class with the built program, $PROGRAM.
+"""Exports a large lab to a large class, and grades it, with the built program, $PROGRAM.
 
 It checks the files with a reader of its own, written from FORMAT.md, and works out each student's
 faults from their network and not from the key.
@@ -90,7 +90,7 @@ with open("key") as key:
     entries = {entry.split("\n")[0]: entry for entry in key.read().split("\n\n")[1:]}
 assert sorted(entries) == sorted(os.listdir("class")) and len(entries) == STUDENTS
 
-choices = set()
+faults_of = {}
 for name, entry in entries.items():
     with open(f"class/{name}", "rb") as file:
         data = file.read()
@@ -105,9 +105,32 @@ for name, entry in entries.items():
     assert not any(a in planted and b in planted for a, b in forbidden)
     assert sorted(records["HINT"]) == sorted((f"hint-{n}",) for n in planted)
     assert {int(n) for n in re.findall(r"Fault SECRET-fault-(\d+)", entry)} == planted
-    choices.add(frozenset(planted))
-assert len(choices) == STUDENTS
+    faults_of[name] = frozenset(planted)
+assert len(set(faults_of.values())) == STUDENTS
 
 copies = [f"class/{name}" for name in entries]
 assert run("audit", "--master", "master", *copies).count(": clean\n") == STUDENTS
 assert "SECRET-answer-0" in run("audit", "--master", "master", "master", exit_code=1)
+
+
+def scores(folder):
+    rows = run("grade", "master", "--key", "key", "--in", folder, "--csv").splitlines()[1:]
+    return [tuple(row.split(",")) for row in rows]
+
+
+assert scores("class") == [(name[:-4], "0", str(POINTS), "graded") for name in entries]
+
+# Everyone hands in the working network less its first 30 cables. Each of those is an unrepaired
+# fault for a student who was given that fault, and damage for any other.
+lost = {"cable %s %s" % cable for cable in cables[:30]}
+with open("repaired", "w") as source:
+    source.write("\n".join(line for line in lines
+                           if not line.startswith(("answer", "fault", " ")) and line not in lost))
+run("build", "repaired", "--out", "repaired.lab")
+os.mkdir("in")
+expected = []
+for name, planted in faults_of.items():
+    os.link("repaired.lab", f"in/{name}")
+    score = POINTS - sum(points[n] if n % 2 and n in planted else 1 for n in range(30))
+    expected.append((name[:-4], str(max(score, 0)), str(POINTS), "graded"))
+assert scores("in") == expected

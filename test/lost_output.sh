@@ -20,7 +20,8 @@ if [ ! -e /dev/full ]; then
 fi
 
 for command in "export master --roster roster --seed 1 --points 0 --out class --key key" \
-  "show class/ann.lab" "audit --master master class/ann.lab" "audit --master master master"; do
+  "show class/ann.lab" "audit --master master class/ann.lab" "audit --master master master" \
+  "grade master --key key --in class"; do
   code=0
   "$PROGRAM" $command > /dev/full 2> error || code=$?
   test "$code" = 2
