@@ -17,6 +17,23 @@ pub table Status | words: Str {
 pub data Grade { status: Status, points: Int = 0, details: List<Text> = [] }
 
 pub fn grade(working: Network, planted: [Fault], hand_in: [u8], penalty: Penalty) -> Grade {
+  proved require scoring.can_score(working, planted)
+
+  // Every valid lab with no faults and no answers gets its score, and anything else gets 0.
+  claim match result.status {
+    :graded => any lab_file.read(bytes) returned file {
+      bytes == hand_in
+        and file.lab.faults.size + file.lab.answers.size == 0
+        and scoring.is_score(result.points, working, planted, file.lab.network, penalty)
+    }
+    :has_answers => result.points == 0 and any lab_file.read(bytes) returned file {
+      bytes == hand_in and file.lab.faults.size + file.lab.answers.size > 0
+    }
+    :unreadable =>
+      result.points == 0 and lab_file.read(hand_in) called and not (lab_file.read returned _)
+    :missing => false
+  }
+
   file = lab_file.read(hand_in) catch _ { return Grade { status: :unreadable } }
   if not (file.lab.faults.is_empty() and file.lab.answers.is_empty()) {
     return Grade { status: :has_answers }

@@ -49,7 +49,9 @@ spec fn is_for_student(lab: Lab, planted: [Fault], record: Record) -> Bool {
   }
 }
 
-spec fn changes_of(planted: [Fault]) -> List<Change> { planted.flat_map(fault => fault.changes) }
+pub spec fn changes_of(planted: [Fault]) -> List<Change> {
+  planted.flat_map(fault => fault.changes)
+}
 
 // The file's bytes are a pool, these records and these other sections.
 spec fn stores(file: [u8], records: [Record], others: [Section]) -> Bool {
@@ -170,7 +172,7 @@ proof fn said_texts_have_sources(master: LabFile, planted: [Fault], said: Record
   }
 }
 
-proof fn can_take_all(working: Network, planted: [Fault]) {
+pub proof fn can_take_all(working: Network, planted: [Fault]) {
   require draw.is_allowed(planted) and every fault in planted { working.can_take(fault.changes) }
 
   claim working.can_take(changes_of(planted))

@@ -21,8 +21,17 @@ pub data Assignment { student: Text, faults: List<Fault> }
 // Draws each student's faults again, and fails unless they and the file are as listed. The students
 // and their faults keep the key's order.
 pub fn KeyFile.assignments(self, master: LabFile) -> List<Assignment> {
+  claim if succeeds {
+    result.size == @entries.size and every at, assignment in result {
+      draw.is_draw_from(master.lab.faults.values(), assignment.faults, @points)
+        and @entries[at].lists(assignment)
+    }
+  }
+
   var deck = Deck.new(master.lab.faults.values()), assignments = List<Assignment>()
-  for entry in @entries {
+  for step, entry in @entries {
+    invariant assignments.size == step
+
     drawn = deck.draw(@points, @seed, entry.student)
       else fail InvalidKey { message: "no allowed set of the master's faults makes its points" }
 
@@ -30,6 +39,16 @@ pub fn KeyFile.assignments(self, master: LabFile) -> List<Assignment> {
   }
 
   assignments
+}
+
+spec fn Entry.lists(self, assignment: Assignment) -> Bool {
+  @student == assignment.student and are_listed(assignment.faults, @faults)
+}
+
+spec fn are_listed(faults: [Fault], listed: [ListedFault]) -> Bool {
+  faults.size == listed.size and every at, fault in faults {
+    fault.name == listed[at].name and fault.points == listed[at].points
+  }
 }
 
 fn Entry.assignment(self, master: LabFile, drawn: [Fault]) -> Assignment {
@@ -45,8 +64,25 @@ fn Entry.assignment(self, master: LabFile, drawn: [Fault]) -> Assignment {
 
 // Returns the faults in the order that they're listed, or none unless each is listed exactly once.
 fn as_listed(drawn: [Fault], listed: [ListedFault]) -> List<Fault>? {
+  claim if result is some(ordered) {
+    are_listed(ordered, listed)
+      and ordered.sum(fault => fault.points) == drawn.sum(fault => fault.points)
+      and if draw.is_allowed(drawn) { draw.are_allowed_from(drawn, ordered) }
+  }
+
   var left = copy drawn, ordered = List<Fault>()
-  for wanted in listed {
+  for step, wanted in listed {
+    invariant are_listed(ordered, listed[..step])
+    invariant ordered.sum(fault => fault.points) + left.sum(fault => fault.points)
+      == drawn.sum(fault => fault.points)
+    invariant if draw.is_allowed(drawn) {
+      draw.are_allowed_from(drawn, ordered)
+        and draw.are_allowed_from(drawn, left)
+        and every a in ordered {
+          every b in left { draw.go_together(a, b) }
+        }
+    }
+
     at = try left.find_where(fault => fault.name == wanted.name and fault.points == wanted.points)
     ordered.push(left.remove(at))
   }

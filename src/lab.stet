@@ -34,6 +34,10 @@ pub spec fn Lab.is_sound(self) -> Bool {
     and every name, fault in @faults { fault.name == name and @network.can_take(fault.changes) }
 }
 
+pub spec fn Lab.has_no_empty_fault(self) -> Bool {
+  every _, fault in @faults { fault.changes.size > 0 }
+}
+
 // The lab has all that the records say, each in its place, and nothing else.
 pub spec fn Lab.is_made_of(self, records: [Record]) -> Bool {
   every record: Record {
@@ -89,6 +93,7 @@ pub data InvalidLab { at: Size?, message: Text }
 pub fn from_records(records: [Record]) -> Lab {
   claim if succeeds { result.is_sound() }
   claim if succeeds { result.is_made_of(records) }
+  claim if succeeds { result.has_no_empty_fault() }
 
   first_title = records.find_where(record => record.kind is :title)
   last_title = records.find_last_where(record => record.kind is :title)
@@ -105,6 +110,10 @@ pub fn from_records(records: [Record]) -> Lab {
       if record.kind is not :title {
         lab.says(record) == any done in order[..step] { means_same(records[done], record) }
       }
+    }
+
+    invariant every name, _ in lab.faults {
+      any record in records { record.kind is :fault and record.fields[0] == name }
     }
 
     lab.add(records[at]) catch e { fail InvalidLab { at, message: e.message } }
@@ -135,6 +144,10 @@ fn Lab.add(edit self, record: Record) {
   proved require @faults.is_empty() or Int(record.kind) >= Int(Kind.fault)
   claim if Int(record.kind) < Int(Kind.fault) { @faults.is_empty() }
   claim @title == old @title
+  claim every name, _ in @faults {
+    (old @faults).has(name) or (record.kind is :fault and record.fields[0] == name)
+  }
+
   claim if succeeds and (old self).is_sound() { @is_sound() }
   claim every other: Record {
     if succeeds and other.kind is not :title {

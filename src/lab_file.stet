@@ -10,7 +10,7 @@ pub type LabFile {
   pub readonly lab: Lab,
   pub readonly extras: List<Extra>,
 }
-  claim @lab.is_sound() and @lab.is_made_of(@records)
+  claim @lab.is_sound() and @lab.has_no_empty_fault() and @lab.is_made_of(@records)
   claim container.has_distinct_tags(@extras.map(extra => extra.section))
   claim every extra in @extras { not extras.is_known(extra.section.tag) }
 

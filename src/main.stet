@@ -334,6 +334,8 @@ fn audit_copies(copies: [cli.File], master_file: cli.File) -> u8 {
 }
 
 fn grade_class(master_file: cli.File, options: Grading) {
+  claim never uses files except [files.read]
+
   master = read_lab(master_file)
   key_bytes = io.read(options.key.path())
   folder = io.Folder.open_to_read(options.folder.path())
@@ -386,6 +388,19 @@ fn grade_hand_in(
   assignment: Assignment,
   penalty: Penalty,
 ) -> Grade {
+  proved require handout.can_plant(master.lab, assignment.faults)
+
+  // Points come only from grading this student's own file, by their own faults.
+  claim before io.Folder.read(_, name, _) { name == roster.file_name(assignment.student) }
+  claim before grading.grade(working, planted, bytes, cost) {
+    working == master.lab.network
+      and planted == assignment.faults
+      and cost == penalty
+      and any io.Folder.read returned stored { stored == bytes }
+  }
+
+  claim result.points == 0 or any grading.grade returned grade { grade == result }
+
   name = roster.file_name(assignment.student)
   bytes = folder.read(name) catch e {
     if e.reason is :link { tell("warning: {name} is a link, so it isn't read") }

@@ -1,7 +1,7 @@
 // What it means to change a network, for claims to use. It calls none of the code that it checks.
 part of network
 
-spec fn Change.touches_slot(self, slot: Slot) -> Bool {
+pub spec fn Change.touches_slot(self, slot: Slot) -> Bool {
   (self is :set(own, _) and own == slot) or self == :unset(slot)
 }
 
