@@ -55,6 +55,16 @@ pub proof fn faults_leave_no_trace(master: LabFile, first: [Fault], second: [Fau
   )
 }
 
+// Nor does one byte depend on the repairs that are accepted for the student's own faults.
+pub proof fn repairs_leave_no_trace(master: LabFile, planted: [Fault], bare: [Fault]) {
+  require bare == planted.map(fault => Fault { ..fault, accepts: [] })
+
+  claim copy_with(master, planted) == copy_with(master, bare)
+
+  prove changes_of(planted) == changes_of(bare)
+  prove planted.flat_map(fault => fault.hints) == bare.flat_map(fault => fault.hints)
+}
+
 // Returns true for a lab file, from any master, that has none of the instructor's sections.
 pub fn looks_like_student_file(bytes: [u8]) -> Bool {
   claim every master: LabFile, planted: List<Fault> {
