@@ -1,7 +1,8 @@
 # labmaker
 
 Makes each student's copy of a binary network lab file. It plants faults that add up to the
-difficulty that you ask for, leaves out your answers, and writes a separate key.
+difficulty that you ask for, leaves out your answers, and writes a separate key. Later, it
+grades the files that they hand in.
 
 ## Build it and try it
 
@@ -12,6 +13,7 @@ difficulty that you ask for, leaves out your answers, and writes a separate key.
       --out class --key key.txt
     out/labmaker show class/ann.lab
     out/labmaker audit --master master.lab class/*.lab
+    out/labmaker grade master.lab --key key.txt --in class
 
 | Command | What it does |
 |-|-|
@@ -20,6 +22,7 @@ difficulty that you ask for, leaves out your answers, and writes a separate key.
 | `mark MASTER TAG safe\|drop\|undecided` | Decides whether students get a section that another program added. Export is blocked while any is undecided, and a mark lapses if its section changes. |
 | `export MASTER --roster FILE --seed TEXT --points N --out FOLDER --key FILE` | Writes `NAME.lab` for each line of the roster into a new folder, and the key outside it and outside any earlier export's folder. |
 | `audit --master MASTER COPY...` | Lists the leftovers in each copy, or says that it's clean. |
+| `grade MASTER --key FILE --in FOLDER [--penalty N] [--csv]` | Scores `NAME.lab` in the folder for each student in the key. It writes no file. |
 
 The exit code is 0 for success, 1 for a refusal or a copy that isn't clean, and 2 for a wrong command
 line or a file that can't be read or written. It's 141 if the output goes to a pipe that's closed
@@ -62,6 +65,31 @@ fault bad-settings 3
 section NOTE safe text "Room 12"   # An unknown section. Its contents may also be in hex.
 ```
 
+## Grading
+    ann: 1 of 3
+      Repaired no-dns, 2 points
+      Unrepaired loose-cable, 1 point
+      Damage: Setting pc1 dns is 8.8.8.8, and should be 10.0.2.10
+    bo: 0 of 3, missing
+
+A fault earns all of its points or none. It's repaired if either:
+- every setting and cable that it changed is as in the working network; or
+- one of its `accept` settings has its value, which it lacked in the file that the student was given,
+  and the fault's changes to anything else are all still in place or all undone.
+
+Damage is each device, port, cable or setting that differs from the working network, except the cables
+and settings that the student's faults changed, and settings with a value accepted for one of those
+faults. Each costs the penalty, which is 1 by default, and no score falls below 0. The first 20 are
+listed.
+
+A student scores 0 if their file is `missing`, is `unreadable` or `has answers`, and the exit code is
+still 0. A symbolic link is `unreadable`, and so is a file that takes far more memory or work than the
+master could explain (NOTES.md). There's a warning for those, and for each other `.lab` file in the
+folder. `--csv` prints only `student,score,out_of,status` and a row for each student.
+
+The key is refused unless the master still gives each student the very file that's listed, and faults
+of the same names and points. So you may reword answers or add `accept` lines after exporting.
+
 ## What's proved, and what's tested
 Proved, for every master:
 - **What a student gets.** Each file that an export hands to the disk is laid out as FORMAT.md says.
@@ -70,8 +98,8 @@ Proved, for every master:
 - **No leftovers.** Each string in its pool comes from one of the master's records for everyone, or
   from a setting, a cable or a hint that one of the student's own faults adds.
 - **No giveaways.** Given a student's faults, their file is the same, byte for byte, whatever the
-  answers and the other faults are. Two sets of faults that leave the same network, and the same hints
-  in the same order, give the same bytes.
+  answers, the accepted repairs and the other faults are. Two sets of faults that leave the same
+  network, and the same hints in the same order, give the same bytes.
 - **The faults** are the master's, and add up to exactly the requested points. None is there twice,
   no two are a forbidden pair, and no two touch the same setting or port. The draw never says that
   there are no such faults when there are.
@@ -87,9 +115,15 @@ Proved, for every master:
   have passed. The key is saved before the export lets the students' folder appear.
 - **Reading.** If a file that's laid out as FORMAT.md says, with no padded numbers, is accepted, then
   none of its records or unknown sections is lost, changed or taken for another kind.
+- **Scores.** A hand-in that's read as a lab with no faults or answers gets exactly the score that the
+  rules above give, and any other gets 0. An untouched network scores 0, and the working one scores
+  full marks.
+- **Whose score.** A student's points come only from the file with their name, and from faults of the
+  master that have the names and points in their entry of the key. `grade` writes no file.
 
 The proofs are about calls that return, so they don't show that a search ends or that nothing crashes.
-No rule rests on a check at run time, apart from the audit, whose job is to compare.
+No rule rests on a check at run time, apart from the audit and the check of a key, whose job is to
+compare, and the limits on what one hand-in may cost.
 
 Only tested:
 - Reading sources and rosters, `show`, the tag of each kind of record, and reading a fault's points
@@ -99,17 +133,24 @@ Only tested:
 - That each student gets a file under their own name, and that the key's words match those files.
 - That the checks of a key's or a master's place find students' files.
 - That the audit finds nothing in a good copy, its messages and exit code, and export's warnings.
+- That `accept` lines change nobody's faults, and that a safe section which quotes one is found.
+- Reading a key, and that it's refused if the master and its seed give a different file.
+- What `grade` prints, that a valid hand-in can be read, and that no hand-in stops the rest.
 - Passing bytes to and from the disk, files' permissions, and what a crash or a second run at the same
   time leaves there.
 
-src/model.tests compares exports and audits with a plain model, and test/large_class.py reads a large
-export with a reader of its own. `stet prove --list-claims` prints the claims.
+src/model.tests compares exports and audits with a plain model, src/scoring.tests does the same for
+scores, and test/large_class.py reads a large export with a reader of its own.
+`stet prove --list-claims` prints the claims.
 
 ## Speed
 A lab of 1,000 routers and 600 faults exports to 300 students in under a second. The search for faults
 is exact and never gives up, so with a hundred or more faults and hundreds of forbidden pairs, it can
 run for a long time. That happens near the highest possible total, or somewhat above it. It could also
 happen for a small total, if most faults' points share a divisor and more than eight don't.
+
+Grading those 300 files takes under a second too. It repeats the export's search to check the key, so
+it's slow wherever that is.
 
 An audit takes milliseconds for a copy of that lab. It searches for the copy's faults too, which could
 be slow only if many of the master's faults make the same changes or have the same hints.
