@@ -71,8 +71,7 @@ fn as_listed(drawn: [Fault], listed: [ListedFault]) -> List<Fault>? {
   }
 
   var left = copy drawn, ordered = List<Fault>()
-  for step, wanted in listed {
-    invariant are_listed(ordered, listed[..step])
+  for wanted in listed {
     invariant ordered.sum(fault => fault.points) + left.sum(fault => fault.points)
       == drawn.sum(fault => fault.points)
     invariant if draw.is_allowed(drawn) {

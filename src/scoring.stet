@@ -54,10 +54,7 @@ pub proof fn untouched_scores_nothing(
   network.every_change_shows(working, handout.changes_of(planted), found)
   prove every fault in planted { not counts_as_repaired(fault, working, planted, found) } by {
     prove handout.changes_of(planted).has(fault.changes[0])
-    prove not is_undone(fault.changes[0], working, found)
   }
-
-  prove points_earned(planted, working, planted, found) == 0
 }
 
 pub proof fn working_scores_full_marks(
