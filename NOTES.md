@@ -1,13 +1,12 @@
 # Notes
 
 ## Open questions
-- **Should `grade` follow a hand-in that's a symbolic link?** It doesn't, since one could lead to a
-  classmate's work. The file is `unreadable`, with a warning. The folder itself may be a link.
-- **May a hand-in be too costly to grade?** No hand-in may stop the rest, and a crafted 1 MB file can
-  unpack to 100 GB. So one that needs over 1 GB of memory or 10 s of work, plus an allowance that
-  grows with the master, is `unreadable`, with a warning, even if it's a valid lab.
-- **Is a damaged master one that "can't be read"?** `grade` refuses it with exit 1, as the other
-  commands do. Exit 2 is for a master that can't be opened.
+- **Whose is a file that fits two students?** By the rule for renamed files, `ann-marie.lab` and
+  `Ann-Marie (1).lab` fit both ann and ann-marie. Giving one to ann would break rule 9. So a file
+  belongs only to the student with the longest name that fits, even if it isn't the one used for them.
+- **Should `grade` know of students who aren't in the key?** It doesn't. So with a key that lacks
+  ann-marie, such as a late student's, `ann-marie.lab` counts as a renamed file of ann's. The `From`
+  line shows that, but `--csv` doesn't.
 
 ## Rules that must always hold
 1. A student's file has no record or pooled string that only the answers use.
@@ -26,7 +25,8 @@
 10. No student's file reveals an accepted repair, and `accept` lines change nobody's faults or file.
 11. Nobody is scored unless the master, with the key's seed and points, gives each student in the key
     the very file that's listed, and faults of the same names and points. Older keys still work.
-12. `grade` writes no file.
+12. `grade` renames nothing and writes no file.
+13. A renamed file that's used gets the score and status that it would get as `NAME.lab`.
 
 ## Other rules
 - Lab files have this program's own format (FORMAT.md), and not that of any network simulator.
@@ -74,3 +74,13 @@
   for itself and for each of its ports, cables and settings.
 - A hand-in that isn't a valid lab is `unreadable`, even if it also has answers. So is a folder or a
   pipe under a student's name.
+- A hand-in that's a symbolic link is `unreadable`, with a warning, since it could lead to a
+  classmate's work. The folder itself may be a link.
+- A hand-in that needs over 1 GB of memory or 10 s of work, plus an allowance that grows with the
+  master, is `unreadable`, with a warning, even if it's a valid lab.
+- `grade` refuses a damaged master with exit 1, as the other commands do. Exit 2 is for a master that
+  can't be opened.
+- A hand-in is chosen by its name alone. So a link, a folder or a pipe can be the renamed file that's
+  used, and an earlier file isn't tried in its place.
+- A renamed file's name is compared with a student's as a roster's names are with each other. So
+  `STRASSE.lab` fits Straße, and an accent may be one character or two, but it can't be left out.
