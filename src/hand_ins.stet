@@ -1,0 +1,67 @@
+// Decides, by names alone, which of the files in a folder is graded for each student.
+import system
+import unicode
+import ./roster
+
+// Returns the file of each student who has one.
+pub fn choose(students: [Text], files: [Text]) -> Map<Text, Text> {
+  owners = Owners.new(students)
+  var chosen = Map<Text, Text>()
+  for file in files {
+    student = owners.of(file) else continue
+    if chosen.get(student) is some(earlier) and not is_preferred(file, earlier, student) {
+      continue
+    }
+
+    chosen[student] = file
+  }
+
+  chosen
+}
+
+// Returns the lab files that weren't chosen for anyone.
+pub fn unused(files: [Text], chosen: Map<Text, Text>) -> List<Text> {
+  used = Set.of(chosen.values())
+  files.filter(file => stem(file) is not none and not used.has(file))
+}
+
+// A name that isn't UTF-8 is listed with escapes, which don't sort as its bytes do.
+fn is_preferred(file: Str, other: Str, student: Str) -> Bool {
+  exact = roster.file_name(student)
+  other != exact and (file == exact or system.raw_name_bytes(other) < system.raw_name_bytes(file))
+}
+
+type Owners { by_file_name: Map<Text, Text>, by_name_key: Map<Text, Text> }
+
+fn Owners.new(students: [Text]) -> Owners {
+  Owners {
+    by_file_name: Map.of(students, student => (roster.file_name(student), student)),
+    by_name_key: Map.of(students, student => (unicode.name_key(student), student)),
+  }
+}
+
+const separators = ascii_set(" -_(")
+
+// A file has one owner at most, who has the longest name that fits. Otherwise ann could be given
+// the points for "ann-marie (1).lab".
+fn Owners.of(self, file: Str) -> Text? {
+  if @by_file_name.get(file) is some(student) { return student }
+
+  text = try stem(file)
+  for end in reverse 0..=text.size {
+    if end < text.size and not separators.has(text[end]) { continue }
+    name = text[..end]
+
+    // A name's key ignores the whitespace around it, but " ann.lab" doesn't begin with ann.
+    if unicode.trim(name) != name { continue }
+    if @by_name_key.get(unicode.name_key(name)) is some(student) { return student }
+  }
+
+  none
+}
+
+// Returns what comes before .lab, which may be in any case.
+fn stem(file: Str) -> Str? {
+  ending = file.last_bytes(roster.extension.size)
+  if ending.lower_ascii() == roster.extension { file.strip_suffix(ending) } else { none }
+}
