@@ -5,6 +5,7 @@ import ./lab { Fault }
 import ./lab_file
 import ./listing { word }
 import ./network { Change, Network }
+import ./roster
 import ./scoring { Item, Penalty }
 
 pub table Status | words: Str {
@@ -87,9 +88,13 @@ fn describe_presence(is_there: Bool) -> Str {
   if is_there { "shouldn't be there" } else { "is missing" }
 }
 
-pub fn Grade.text(self, student: Str, out_of: Int) -> Text {
+// The file is named only if it was renamed.
+pub fn Grade.text(self, student: Str, out_of: Int, file: Str?) -> Text {
   status = if @status is :graded { "" } else { ", {@status.words}" }
-  "{student}: {@points} of {out_of}{status}\n" + @details.map(line => "  {line}\n").join("")
+  var text = "{student}: {@points} of {out_of}{status}\n"
+  if file is some(name) and name != roster.file_name(student) { text.add("  From {word(name)}\n") }
+  for line in @details { text.add("  {line}\n") }
+  text
 }
 
 pub const csv_header = "student,score,out_of,status\n"

@@ -34,7 +34,7 @@ test "each sort of damage is put in the key's words, and sorted" {
     setting r:a mode unset
     """
 
-  expect graded(lines).text("ann", 1200) == """
+  expect graded(lines).text("ann", 1200, "ann.lab") == """
     ann: 1190 of 1200
       Repaired "too slow", 1,200 points
       Damage: Device "old pc" is missing

@@ -12,6 +12,7 @@ import ./container
 import ./draw { Deck, Draw }
 import ./extras { Decision }
 import ./grading { Grade }
+import ./hand_ins
 import ./handout
 import ./key
 import ./key_file { Assignment }
@@ -53,7 +54,7 @@ data Audit {
 
 data Grading {
   key: cli.File,         // the key that the export wrote
-  folder: cli.File,      // the folder that has NAME.lab for each student
+  folder: cli.File,      // the folder that has each student's NAME.lab, perhaps renamed
   penalty: Penalty = 1,  // the points that each piece of damage costs
   csv: Bool,             // print only the scores, as CSV
 }
@@ -336,6 +337,11 @@ fn audit_copies(copies: [cli.File], master_file: cli.File) -> u8 {
 fn grade_class(master_file: cli.File, options: Grading) {
   claim never uses files except [files.read]
 
+  // A student is graded only on the file that was chosen for them.
+  claim before grade_hand_in(_, name, _, assignment, _) {
+    any hand_ins.choose returned choice { choice.get(assignment.student) == name }
+  }
+
   master = read_lab(master_file)
   key_bytes = io.read(options.key.path())
   folder = io.Folder.open_to_read(options.folder.path())
@@ -344,20 +350,28 @@ fn grade_class(master_file: cli.File, options: Grading) {
     refuse("{options.key}: the key can't be used: {e.message}")
   }
 
-  warn_of_other_files(names, assignments)
+  chosen = hand_ins.choose(assignments.map(assignment => assignment.student), names)
+  for name in hand_ins.unused(names, chosen) { tell("warning: {name} wasn't graded") }
   if options.csv { print(grading.csv_header) }
   limits = limits_for_hand_in(master)
   for assignment in assignments {
     student = assignment.student
-    grade = tasks.isolated(limits, () => {
-      grade_hand_in(folder, master, assignment, options.penalty)
-    }) catch tasks.StopReport(stop) {
-      tell("warning: gave up on {roster.file_name(student)}: {stop}")
-      Grade { status: :unreadable }
+    file = chosen.get(student)
+    grade = if file is some(name) {
+      tasks.isolated(limits, () => {
+        grade_hand_in(folder, name, master, assignment, options.penalty)
+      }) catch tasks.StopReport(stop) {
+        tell("warning: gave up on {name}: {stop}")
+        Grade { status: :unreadable }
+      }
+    } else {
+      Grade { status: :missing }
     }
 
     out_of = assignment.faults.sum(fault => fault.points)
-    print(if options.csv { grade.csv_row(student, out_of) } else { grade.text(student, out_of) })
+    print(
+      if options.csv { grade.csv_row(student, out_of) } else { grade.text(student, out_of, file) }
+    )
   }
 }
 
@@ -372,26 +386,18 @@ fn limits_for_hand_in(master: LabFile) -> tasks.Limits {
   tasks.Limits { cpu: :total(10s * scale), memory: scale << 30 }
 }
 
-fn warn_of_other_files(names: [Text], assignments: [Assignment]) {
-  expected = Set.of(assignments.map(assignment => roster.file_name(assignment.student)))
-  for name in names {
-    if name.ends_with(roster.extension) and not expected.has(name) {
-      tell("warning: {name} isn't the file of any student in the key")
-    }
-  }
-}
-
 // A Folder follows no link, which could lead to a classmate's work, and opens no pipe.
 fn grade_hand_in(
   folder: io.Folder,
+  name: Str,
   master: LabFile,
   assignment: Assignment,
   penalty: Penalty,
 ) -> Grade {
   proved require handout.can_plant(master.lab, assignment.faults)
 
-  // Points come only from grading this student's own file, by their own faults.
-  claim before io.Folder.read(_, name, _) { name == roster.file_name(assignment.student) }
+  // Points come only from grading this file, by the student's own faults.
+  claim before io.Folder.read(_, path, _) { path == name }
   claim before grading.grade(working, planted, bytes, cost) {
     working == master.lab.network
       and planted == assignment.faults
@@ -401,7 +407,6 @@ fn grade_hand_in(
 
   claim result.points == 0 or any grading.grade returned grade { grade == result }
 
-  name = roster.file_name(assignment.student)
   bytes = folder.read(name) catch e {
     if e.reason is :link { tell("warning: {name} is a link, so it isn't read") }
     return Grade { status: if e.reason is :missing { :missing } else { :unreadable } }

@@ -424,7 +424,11 @@ fn with_hand_ins(scene: fn()) {
   })
 }
 
-const stray_warning = "labmaker: warning: final-copy.lab isn't the file of any student in the key\n"
+fn not_graded(files: [Text]) -> Text {
+  files.map(file => "labmaker: warning: {file} wasn't graded\n").join("")
+}
+
+const stray_warning = not_graded(["final-copy.lab"])
 
 test "grade scores each student in an older key, and says why" with scenarios {
   stdout = """
@@ -515,6 +519,132 @@ test "a link to a classmate's work earns nothing, and nor does a folder" with sc
     expect run_command("{grade_command} --csv") == CommandResult {
       stdout: "student,score,out_of,status\nann,0,5,unreadable\nbo,0,5,unreadable\ncy,5,5,graded\n",
       stderr: "labmaker: warning: ann.lab is a link, so it isn't read\n",
+    }
+  })
+}
+
+const two_hosts = """
+  title "Two hosts"
+  device pc1 pc
+  device pc2 pc
+  port pc1:eth0
+  port pc2:eth0
+  cable pc1:eth0 pc2:eth0
+  setting pc1 dns 10.0.2.10
+  setting pc2 mtu 1500
+
+  """
+
+// Exports a lab with one fault to these students, and hands in files that aren't labs.
+fn with_two_hosts(students: Str, not_labs: [Text], scene: fn()) {
+  fault = "fault no-dns 2\n  unset pc1 dns\n  answer \"Set the name server.\"\n"
+  with_master(() => {
+    write_file("master.lab", source.build(two_hosts + fault))
+    write_file("class", students)
+    expect run_command(export_command(points: 2)).exit_code == 0
+    for name in not_labs { write_file("in/{name}", "not a lab\n") }
+    scene()
+  })
+}
+
+const five_students = "ann\nbo\ncarla\ndev\nzoë\n"
+
+test "grade finds renamed files and names them, and warns of the rest" with scenarios {
+  stdout = """
+    ann: 2 of 2
+      From "ann (2).lab"
+      Repaired no-dns, 2 points
+    bo: 1 of 2
+      Repaired no-dns, 2 points
+      Damage: Setting pc2 mtu is 9000, and should be 1500
+    carla: 0 of 2, unreadable
+      From Carla.lab
+    dev: 0 of 2, missing
+    zoë: 1 of 2
+      From ZOË.LAB
+      Repaired no-dns, 2 points
+      Damage: Setting pc2 mtu is 9000, and should be 1500
+
+    """
+
+  rows = """
+    student,score,out_of,status
+    ann,2,2,graded
+    bo,1,2,graded
+    carla,0,2,unreadable
+    dev,0,2,missing
+    zoë,1,2,graded
+
+    """
+
+  unused: List<Text> = ["ann (1).lab", "bo_final.lab", "devon.lab", "old-dev.lab"]
+  with_two_hosts(five_students, unused + ["Carla.lab", "dev.lab.bak"], () => {
+    write_file("in/ann (2).lab", source.build(two_hosts))
+    for name in ["bo.lab", "ZOË.LAB"] {
+      write_file("in/{name}", source.build(two_hosts.replace("1500", "9000")))
+    }
+
+    stderr = not_graded(unused)
+    expect run_command(grade_command) == CommandResult { stdout, stderr }
+    expect run_command("{grade_command} --csv") == CommandResult { stdout: rows, stderr }
+  })
+}
+
+test "grade takes the exact name or else the last in byte order, whatever the files hold"
+    with scenarios {
+  stdout = """
+    ann: 0 of 2, unreadable
+      From ann-v9.lab
+    bo: 0 of 2, unreadable
+      From bo(2).Lab
+    carla: 0 of 2, unreadable
+    dev: 0 of 2, missing
+    zoë: 0 of 2, unreadable
+      From zoë_.lab
+
+    """
+
+  unused: List<Text> = ["ann-v10.lab", "carla_2.lab", "dev2.LAB"]
+  with_two_hosts(five_students, ["ann-v9.lab", "bo(2).Lab", "carla.lab", "zoë_.lab"], () => {
+    for name in unused { write_file("in/{name}", source.build(two_hosts)) }
+    expect run_command(grade_command) == CommandResult { stdout, stderr: not_graded(unused) }
+  })
+}
+
+test "a student isn't given the file of a classmate whose name begins with theirs" with scenarios {
+  file = each("ann-marie.lab", "Ann-Marie (1).lab")
+  with_two_hosts("ann\nann-marie", [], () => {
+    write_file("in/{file}", source.build(two_hosts))
+    expect run_command("{grade_command} --csv") == CommandResult {
+      stdout: "student,score,out_of,status\nann,0,2,missing\nann-marie,2,2,graded\n",
+    }
+  })
+}
+
+test "a renamed file gets the grade and the warning that it would under the exact name"
+    with scenarios {
+  entry = each(Entry.all)
+  original = each("repaired", "out/ann.lab", "master.lab", "lab.txt")
+  command = "grade master.lab --key key --in near"
+  with_two_hosts("ann", [], () => {
+    write_file("repaired", source.build(two_hosts))
+    put_entry(entry, contents(original))
+    io.rename("near/x.lab", "near/ann.lab")
+    exact = run_command(command)
+    io.rename("near/ann.lab", "near/Ann_2.LAB")
+    (heading, some(details)) = exact.stdout.cut('\n') else panic("nothing was printed")
+    expect run_command(command) == CommandResult {
+      stdout: "{heading}\n  From Ann_2.LAB\n{details}",
+      stderr: exact.stderr.replace("ann.lab", "Ann_2.LAB"),
+    }
+  })
+}
+
+test "a file's name can't forge a line of the grades, or control the terminal" with scenarios {
+  with_two_hosts("ann", ["ann \u{1b}.lab", "ann_\nbo: 2 of 2\u{1b}.lab"], () => {
+    expect run_command(grade_command) == CommandResult {
+      stdout: "ann: 0 of 2, unreadable\n  From \"ann_\\nbo: 2 of 2\\u001b.lab\"\n",
+      stderr: not_graded(["ann \u{fffd}.lab"]),
     }
   })
 }
