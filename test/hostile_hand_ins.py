@@ -56,3 +56,20 @@ assert graded.stdout.splitlines() == [f"{name}: 0 of 3, unreadable" for name in 
     "  Repaired f, 3 points",
 ], graded.stdout
 assert all(f"{name}.lab" in graded.stderr for name in HOSTILE[1:]), graded.stderr
+
+# The same goes for renamed files, and for a name that isn't UTF-8.
+for name in HOSTILE:
+    os.rename(f"in/{name}.lab", f"in/{name}_2.LAB")
+os.rename("in/honest.lab", b"in/honest-\xff.lab")
+names = sorted(os.listdir("in"))
+
+graded = run("grade master --key key --in in")
+assert graded.stdout.splitlines() == [
+    line for name in HOSTILE for line in (f"{name}: 0 of 3, unreadable", f"  From {name}_2.LAB")
+] + [
+    "honest: 3 of 3",
+    r'  From "honest-\udbff\udeff.lab"',
+    "  Repaired f, 3 points",
+], graded.stdout
+assert all(f"{name}_2.LAB" in graded.stderr for name in HOSTILE[1:]), graded.stderr
+assert sorted(os.listdir("in")) == names

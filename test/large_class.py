@@ -134,3 +134,10 @@ for name, planted in faults_of.items():
     score = POINTS - sum(points[n] if n % 2 and n in planted else 1 for n in range(30))
     expected.append((name[:-4], str(max(score, 0)), str(POINTS), "graded"))
 assert scores("in") == expected
+
+# Everyone's file is renamed, and comes after nine earlier tries that are still untouched.
+for name in entries:
+    os.rename(f"in/{name}", f"in/{name[:-4]} (9).LAB")
+    for attempt in range(9):
+        os.link(f"class/{name}", f"in/{name[:-4]} ({attempt}).lab")
+assert scores("in") == expected
