@@ -5,9 +5,29 @@ import ./roster
 
 // Returns the file of each student who has one.
 pub fn choose(students: [Text], files: [Text]) -> Map<Text, Text> {
+  claim every _, file in result { files.has(file) }
+
+  // NAME.lab is always used for its own student, and no file is used for two.
+  claim every student in students {
+    if files.has(roster.file_name(student)) { result.get(student) == roster.file_name(student) }
+  }
+
+  claim every student, file in result {
+    every other, others_file in result {
+      if file == others_file { student == other }
+    }
+  }
+
   owners = Owners.new(students)
   var chosen = Map<Text, Text>()
-  for file in files {
+  for at, file in files {
+    invariant every student, kept in chosen { owners.of(kept) == student }
+    invariant every student in students {
+      if files[..at].has(roster.file_name(student)) {
+        chosen.get(student) == roster.file_name(student)
+      }
+    }
+
     student = owners.of(file) else continue
     if chosen.get(student) is some(earlier) and not is_preferred(file, earlier, student) {
       continue
@@ -34,6 +54,10 @@ fn is_preferred(file: Str, other: Str, student: Str) -> Bool {
 type Owners { by_file_name: Map<Text, Text>, by_name_key: Map<Text, Text> }
 
 fn Owners.new(students: [Text]) -> Owners {
+  claim every student in students {
+    result.by_file_name.get(roster.file_name(student)) == student
+  }
+
   Owners {
     by_file_name: Map.of(students, student => (roster.file_name(student), student)),
     by_name_key: Map.of(students, student => (unicode.name_key(student), student)),
@@ -45,6 +69,8 @@ const separators = ascii_set(" -_(")
 // A file has one owner at most, who has the longest name that fits. Otherwise ann could be given
 // the points for "ann-marie (1).lab".
 fn Owners.of(self, file: Str) -> Text? {
+  claim if @by_file_name.get(file) is some(student) { result == student }
+
   if @by_file_name.get(file) is some(student) { return student }
 
   text = try stem(file)

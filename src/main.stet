@@ -337,9 +337,13 @@ fn audit_copies(copies: [cli.File], master_file: cli.File) -> u8 {
 fn grade_class(master_file: cli.File, options: Grading) {
   claim never uses files except [files.read]
 
-  // A student is graded only on the file that was chosen for them.
+  // A student is graded only on the file that was chosen for them, from all that the folder lists.
   claim before grade_hand_in(_, name, _, assignment, _) {
-    any hand_ins.choose returned choice { choice.get(assignment.student) == name }
+    any hand_ins.choose(students, files) returned choice {
+      choice.get(assignment.student) == name
+        and students.has(assignment.student)
+        and any io.Folder.list_names returned listed { listed == files }
+    }
   }
 
   master = read_lab(master_file)
@@ -406,6 +410,9 @@ fn grade_hand_in(
   }
 
   claim result.points == 0 or any grading.grade returned grade { grade == result }
+
+  // A file that can be read gets the grade of its bytes, whatever its name is.
+  claim not (io.Folder.read returned _) or any grading.grade returned grade { grade == result }
 
   bytes = folder.read(name) catch e {
     if e.reason is :link { tell("warning: {name} is a link, so it isn't read") }
