@@ -5,7 +5,7 @@ import ./roster
 
 // Returns the file of each student who has one.
 pub fn choose(students: [Text], files: [Text]) -> Map<Text, Text> {
-  claim every _, file in result { files.has(file) }
+  claim every student, file in result { files.has(file) and is_named_for(file, student) }
 
   // NAME.lab is always used for its own student, and no file is used for two.
   claim every student in students {
@@ -21,7 +21,10 @@ pub fn choose(students: [Text], files: [Text]) -> Map<Text, Text> {
   owners = Owners.new(students)
   var chosen = Map<Text, Text>()
   for at, file in files {
-    invariant every student, kept in chosen { owners.of(kept) == student }
+    invariant every student, kept in chosen {
+      owners.of(kept) == student and is_named_for(kept, student)
+    }
+
     invariant every student in students {
       if files[..at].has(roster.file_name(student)) {
         chosen.get(student) == roster.file_name(student)
@@ -39,6 +42,14 @@ pub fn choose(students: [Text], files: [Text]) -> Map<Text, Text> {
   chosen
 }
 
+spec fn is_named_for(file: Str, student: Str) -> Bool {
+  file == roster.file_name(student) or any end in 0..=file.size - 4 {
+    (end == file.size - 4 or file[end] is ' ' | '-' | '_' | '(')
+      and file.slice(0, end) is some(name)
+      and unicode.name_key(name) == unicode.name_key(student)
+  }
+}
+
 // Returns the lab files that weren't chosen for anyone.
 pub fn unused(files: [Text], chosen: Map<Text, Text>) -> List<Text> {
   used = Set.of(chosen.values())
@@ -52,6 +63,8 @@ fn is_preferred(file: Str, other: Str, student: Str) -> Bool {
 }
 
 type Owners { by_file_name: Map<Text, Text>, by_name_key: Map<Text, Text> }
+  claim every file, student in @by_file_name { file == roster.file_name(student) }
+  claim every key, student in @by_name_key { key == unicode.name_key(student) }
 
 fn Owners.new(students: [Text]) -> Owners {
   claim every student in students {
@@ -70,6 +83,7 @@ const separators = ascii_set(" -_(")
 // the points for "ann-marie (1).lab".
 fn Owners.of(self, file: Str) -> Text? {
   claim if @by_file_name.get(file) is some(student) { result == student }
+  claim if result is some(student) { is_named_for(file, student) }
 
   if @by_file_name.get(file) is some(student) { return student }
 
@@ -88,6 +102,8 @@ fn Owners.of(self, file: Str) -> Text? {
 
 // Returns what comes before .lab, which may be in any case.
 fn stem(file: Str) -> Str? {
+  claim if result is some(text) { text.size == file.size - 4 and file.starts_with(text) }
+
   ending = file.last_bytes(roster.extension.size)
   if ending.lower_ascii() == roster.extension { file.strip_suffix(ending) } else { none }
 }
