@@ -22,7 +22,7 @@ grades the files that they hand in.
 | `mark MASTER TAG safe\|drop\|undecided` | Decides whether students get a section that another program added. Export is blocked while any is undecided, and a mark lapses if its section changes. |
 | `export MASTER --roster FILE --seed TEXT --points N --out FOLDER --key FILE` | Writes `NAME.lab` for each line of the roster into a new folder, and the key outside it and outside any earlier export's folder. |
 | `audit --master MASTER COPY...` | Lists the leftovers in each copy, or says that it's clean. |
-| `grade MASTER --key FILE --in FOLDER [--penalty N] [--csv]` | Scores `NAME.lab` in the folder for each student in the key. It writes no file. |
+| `grade MASTER --key FILE --in FOLDER [--penalty N] [--csv]` | Scores `NAME.lab` in the folder, or a renamed file, for each student in the key. It renames nothing and writes no file. |
 
 The exit code is 0 for success, 1 for a refusal or a copy that isn't clean, and 2 for a wrong command
 line or a file that can't be read or written. It's 141 if the output goes to a pipe that's closed
@@ -84,11 +84,31 @@ listed.
 
 A student scores 0 if their file is `missing`, is `unreadable` or `has answers`, and the exit code is
 still 0. A symbolic link is `unreadable`, and so is a file that takes far more memory or work than the
-master could explain (NOTES.md). There's a warning for those, and for each other `.lab` file in the
-folder. `--csv` prints only `student,score,out_of,status` and a row for each student.
+master could explain (NOTES.md). There's a warning for those two, and for each file that ends with
+`.lab`, in any case, and wasn't used. `--csv` prints only `student,score,out_of,status` and a row for
+each student.
 
 The key is refused unless the master still gives each student the very file that's listed, and faults
 of the same names and points. So you may reword answers or add `accept` lines after exporting.
+
+### Renamed files
+    ann: 2 of 2
+      From "ann (2).lab"
+      Repaired no-dns, 2 points
+    carla: 0 of 2, unreadable
+      From Carla.lab
+
+If the folder has exactly `NAME.lab`, that's used, whatever it holds. Otherwise a renamed file is. Its
+name begins with the student's and ends with `.lab`. Between those there's nothing, or text that begins
+with a space, `-`, `_` or `(`. Case doesn't matter anywhere in it. With none, the student is `missing`.
+
+If there are several, the one whose name is last in byte order is used, whatever it holds. **That's
+only a guess at the newest.** It takes `ann-v9.lab` over `ann-v10.lab`, `ann (1).lab` over
+`Ann (2).lab`, and `Ann.lab` over `Ann (2).lab`. So read the warnings, and to pick a file yourself,
+name it `NAME.lab`.
+
+A file that fits two students in the key belongs only to the longer name. So `ann-marie (1).lab` is
+never ann's if ann-marie is in the key. If she isn't, as with a late student's key, it counts as ann's.
 
 ## What's proved, and what's tested
 Proved, for every master:
@@ -118,8 +138,11 @@ Proved, for every master:
 - **Scores.** A hand-in that's read as a lab with no faults or answers gets exactly the score that the
   rules above give, and any other gets 0. An untouched network scores 0, and the working one scores
   full marks.
-- **Whose score.** A student's points come only from the file with their name, and from faults of the
-  master that have the names and points in their entry of the key. `grade` writes no file.
+- **Whose score.** A student's points come only from the file that's chosen for them, and from faults
+  of the master that have the names and points in their entry of the key. Once that file is read, its
+  name plays no part in its grade. `grade` renames nothing and writes no file.
+- **Whose file.** `NAME.lab` is chosen for its student whenever it's there. Any other file that's chosen
+  begins with the student's name, compared as in a roster, and no file is chosen for two students.
 
 The proofs are about calls that return, so they don't show that a search ends or that nothing crashes.
 No rule rests on a check at run time, apart from the audit and the check of a key, whose job is to
@@ -135,12 +158,15 @@ Only tested:
 - That the audit finds nothing in a good copy, its messages and exit code, and export's warnings.
 - That `accept` lines change nobody's faults, and that a safe section which quotes one is found.
 - Reading a key, and that it's refused if the master and its seed give a different file.
+- That a renamed file is found and ends with `.lab`, that it's the last of several, and that one which
+  fits two students goes to the longer name.
 - What `grade` prints, that a valid hand-in can be read, and that no hand-in stops the rest.
 - Passing bytes to and from the disk, files' permissions, and what a crash or a second run at the same
   time leaves there.
 
 src/model.tests compares exports and audits with a plain model, src/scoring.tests does the same for
-scores, and test/large_class.py reads a large export with a reader of its own.
+scores and src/hand_ins.tests for the choice of files, and test/large_class.py reads a large export
+with a reader of its own.
 `stet prove --list-claims` prints the claims.
 
 ## Speed
