@@ -114,7 +114,8 @@ never ann's if ann-marie is in the key. If she isn't, as with a late student's k
 Proved, for every master:
 - **What a student gets.** Each file that an export hands to the disk is laid out as FORMAT.md says.
   It holds the title, the tasks, the general hints, the student's network, their faults' hints and
-  the sections marked safe, and no other record, string or section.
+  the sections marked safe, and no other record, string or section. A safe section is copied as it is,
+  even if it gives away an answer.
 - **No leftovers.** Each string in its pool comes from one of the master's records for everyone, or
   from a setting, a cable or a hint that one of the student's own faults adds.
 - **No giveaways.** Given a student's faults, their file is the same, byte for byte, whatever the
@@ -129,20 +130,26 @@ Proved, for every master:
   master has a mark with its tag, its hash and the code for safe. Marking one changes no other's
   decision.
 - **The audit.** A copy with no findings is, byte for byte, the file that this master makes for some
-  faults that it allows together. None of its safe sections has the exact text of an answer, unless
-  that student gets the same text anyway, as in a hint.
-- **The key and the master** are saved by `export` and `build` only after the checks of their places
-  have passed. The key is saved before the export lets the students' folder appear.
-- **Reading.** If a file that's laid out as FORMAT.md says, with no padded numbers, is accepted, then
-  none of its records or unknown sections is lost, changed or taken for another kind.
+  faults that it allows together. None of its safe sections has an answer's exact bytes, unless that
+  student gets the same text anyway, as in a hint. An answer that's reworded, compressed, escaped or in
+  another encoding, such as UTF-16, isn't found.
+- **The key and the master** are saved by `export` and `build` only after a search for students' files
+  near them has found none. The key is saved before the export lets the students' folder appear.
+- **Reading.** When a file is accepted, none of its records or unknown sections is lost, changed or
+  taken for another kind. That's for files that follow FORMAT.md, with each number in its shortest form.
 - **Scores.** A hand-in that's read as a lab with no faults or answers gets exactly the score that the
-  rules above give, and any other gets 0. An untouched network scores 0, and the working one scores
-  full marks.
-- **Whose score.** A student's points come only from the file that's chosen for them, and from faults
-  of the master that have the names and points in their entry of the key. Once that file is read, its
-  name plays no part in its grade. `grade` renames nothing and writes no file.
-- **Whose file.** `NAME.lab` is chosen for its student whenever it's there. Any other file that's chosen
-  begins with the student's name, compared as in a roster, and no file is chosen for two students.
+  rules above give, and any other gets 0. The student's own untouched network scores 0, though a
+  classmate's may earn points. The working network scores full marks.
+- **Whose faults.** The faults that are worked out for a student are the master's, and have the names
+  and points in that student's entry of the key.
+- **Whose file.** `NAME.lab` is chosen for its student whenever it's there. Any other chosen file has a
+  name that begins with the student's, compared as in a roster. No file is chosen for two students in
+  the same key. Only the chosen file is read, and then its name plays no part in its grade.
+- **`grade`** renames nothing and writes no file.
+
+Those steps of grading are proved separately. It's only tested that `grade` puts them together rightly:
+that it chooses files for the whole key at once, scores each student by their own faults and your
+`--penalty`, and prints that score under their name.
 
 The proofs are about calls that return, so they don't show that a search ends or that nothing crashes.
 No rule rests on a check at run time, apart from the audit and the check of a key, whose job is to
@@ -154,7 +161,7 @@ Only tested:
 - That a valid master is accepted, and that a damaged one is refused.
 - The order of a student's records, that none is repeated, and that a seed repeats.
 - That each student gets a file under their own name, and that the key's words match those files.
-- That the checks of a key's or a master's place find students' files.
+- That the search near a key or a master finds any students' files that are there.
 - That the audit finds nothing in a good copy, its messages and exit code, and export's warnings.
 - That `accept` lines change nobody's faults, and that a safe section which quotes one is found.
 - Reading a key, and that it's refused if the master and its seed give a different file.
