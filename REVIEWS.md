@@ -1,5 +1,84 @@
 # Reviews
 
+## 2027-01-07, at c63ecdd (a second look, where the review below didn't go)
+**One bug: an audit that takes minutes.** I saw no wrong score, no leftover and no panic.
+
+### Bug: auditing good copies takes minutes when faults come as easy, medium and hard
+**Input.** Eight PCs have three settings each. Each setting can be broken with two hints for 1 point,
+one hint for 2, or none for 3. That's 72 faults, with no `avoid` lines.
+
+```sh
+{
+  echo 'title T'
+  for i in $(seq 8); do
+    echo "device pc$i pc"
+    for k in address dns gateway; do
+      cat <<END
+setting pc$i $k good
+fault pc$i-$k-easy 1
+  set pc$i $k bad
+  hint "Check the $k."
+  hint "Compare with a working PC."
+fault pc$i-$k-medium 2
+  set pc$i $k bad
+  hint "Check the $k."
+fault pc$i-$k-hard 3
+  set pc$i $k bad
+END
+    done
+  done
+} > lab.txt
+seq -f 'student%g' 30 > roster.txt
+labmaker build lab.txt --out master.lab
+labmaker export master.lab --roster roster.txt --seed spring --points 50 --out class --key key.txt
+labmaker audit --master master.lab class/*.lab
+```
+
+**The right answer** is 30 lines of `clean`, within seconds. They're the program's own small files, and
+exporting or grading all of them takes under a second.
+
+**What it did.** It gave that answer after 352 s. Four copies took over 6 s each. At 40 points the class
+took 17 s, and at 30 or fewer, about a second at most. With ten PCs I stopped it at 480 s: it had done
+19 copies at 50 points, and one at 60. There, `student10.lab` alone hadn't finished after 200 s.
+
+README.md warns that shared changes or hints could be slow, and gap 7 below saw that only on an unlikely
+lab. I count it as a bug because an instructor could well write this one, though it takes 20 or more
+faults for each student.
+
+### What else I tried, on the built program
+- **Older releases.** I built bd51c34, 38e8dc5, 1d82fa3 and 864f554, and had each export 150 random labs
+  full of odd text. Today's program accepted every key, scored each untouched file 0 and called it
+  clean, and gave the same grades after `show` and `build`.
+- **`mark`.** Sections that another program added, 20 marks at once, links, wrong tags, and the master's
+  permissions afterwards.
+- **Permissions,** with root's power to ignore them dropped: hand-ins, keys and folders that can't be
+  read or written. Also writes that fail partway, and odd paths for `--out` and `--key`.
+- **Sources and keys.** Byte-order marks, other line ends, UTF-16, odd indentation, a source given twice,
+  `show` piped into `build`, and a late student's entry pasted into the class's key, which works.
+- **Size.** Safe sections of 100 and 200 MB, 30 hand-ins that each hit the memory limit (5 s, 1.1 GB),
+  and up to 800 random labs of swapped, moved and loose cables, at three totals each (6 s at worst).
+
+### More gaps for the owner to decide
+I saw each of these.
+
+1. **Building again undoes `mark`, without a word.** A source has `section NOTE safe text "secret"`.
+   After `mark master.lab NOTE drop`, reword an answer and run `build --replace`. The next export gives
+   students that section. Building again also loses any section that another program added to the
+   master, and if that was safe, the class's key is refused. Editing what `show` prints avoids both, but
+   README.md doesn't say so where it invites rewording answers after an export.
+2. **A classmate in the same key can get a student's points.** With Ann and Ann Lee in the key, a
+   repaired `Ann_Lee.lab`, and nothing from Ann, `--csv` gives Ann 5 of 5 and calls Ann Lee `missing`,
+   with no warning. That follows the ticket, but upload forms often turn spaces into `_`.
+3. **The key can go among students' files if their folder can't be listed,** as with a drop box. After
+   `chmod 300 class`, both `export … --key class/key.txt` and `build … --out class/master.lab` succeed.
+   That goes against rule 6, though only their owner can read the two files. The key is also allowed in
+   a folder whose only student's file is `bo.LAB`, which `grade` does count as one.
+4. **An export can be slow with no `avoid` lines.** Take 24 cables, with a 3-point fault for swapping each
+   pair and a 1-point fault for unplugging each. 33 points is instant, 37 is refused after 21 s, and I
+   stopped 36, the highest total, at 80 s. README.md speaks only of forbidden pairs.
+5. **A large safe section slows `export` and `audit`.** With 600 answers and 600 `accept` lines, 100 MB
+   costs each 15 to 20 s, where `grade` takes 1 s.
+
 ## 2027-01-07, at 45d6cf6 (after renamed hand-ins)
 **No bug found.** There are gaps below for the owner to decide.
 
