@@ -648,3 +648,24 @@ test "a file's name can't forge a line of the grades, or control the terminal" w
     }
   })
 }
+
+test "a student isn't given a file whose name goes on with a word, which may be a classmate's"
+    with scenarios {
+  with_two_hosts("Ann\nAnn Lee", [], () => {
+    write_file("in/Ann_Lee.lab", source.build(two_hosts))
+    expect run_command("{grade_command} --csv") == CommandResult {
+      stdout: "student,score,out_of,status\nAnn,0,2,missing\nAnn Lee,0,2,missing\n",
+      stderr: not_graded(["Ann_Lee.lab"]),
+    }
+  })
+}
+
+test "a late student's file doesn't take the place of a student's own" with scenarios {
+  with_two_hosts("ann", ["ann-marie.lab"], () => {
+    write_file("in/ann (1).lab", source.build(two_hosts))
+    expect run_command(grade_command) == CommandResult {
+      stdout: "ann: 2 of 2\n  From \"ann (1).lab\"\n  Repaired no-dns, 2 points\n",
+      stderr: not_graded(["ann-marie.lab"]),
+    }
+  })
+}
