@@ -77,6 +77,7 @@ table Piece | text: Str {
   a         | "a"
   capital_a | "A"
   b         | "b"
+  digit     | "2"
   space     | " "
   dash      | "-"
   low_line  | "_"
@@ -102,10 +103,19 @@ fn fits(file: Str, student: Str) -> Bool {
   between == "" or [" ", "-", "_", "("].any(start => between.starts_with(start))
 }
 
+fn is_usable(file: Str, student: Str) -> Bool {
+  var rest = copy file.lower_ascii()[student.size..]
+  while " -_(".has(rest[0]) { rest = copy rest[1..] }
+  rest == ".lab" or "0123456789".has(rest[0])
+}
+
 fn modeled_file(student: Str, students: [Text], files: [Text]) -> Text? {
   if files.has("{student}.lab") { return "{student}.lab" }
   longer = students.filter(other => other.size > student.size)
-  files.filter(file => fits(file, student) and not longer.any(other => fits(file, other))).max()
+  files
+    .filter(file => fits(file, student) and not longer.any(other => fits(file, other)))
+    .filter(file => is_usable(file, student))
+    .max()
 }
 
 test "the choice agrees with a plain model" (class: List<Pieces>, folder: List<(Pieces, Ending)>) {
