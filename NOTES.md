@@ -1,12 +1,7 @@
 # Notes
 
 ## Open questions
-- **Whose is a file that fits two students?** By the rule for renamed files, `ann-marie.lab` and
-  `Ann-Marie (1).lab` fit both ann and ann-marie. Giving one to ann would break rule 9. So a file
-  belongs only to the student with the longest name that fits, even if it isn't the one used for them.
-- **Should `grade` know of students who aren't in the key?** It doesn't. So with a key that lacks
-  ann-marie, such as a late student's, `ann-marie.lab` counts as a renamed file of ann's. The `From`
-  line shows that, but `--csv` doesn't.
+None.
 
 ## Rules that must always hold
 1. A student's file has no record or pooled string that only the answers use.
@@ -27,6 +22,8 @@
     the very file that's listed, and faults of the same names and points. Older keys still work.
 12. `grade` renames nothing and writes no file.
 13. A renamed file that's used gets the score and status that it would get as `NAME.lab`.
+14. A file is never graded for anyone but the longest name in the key that fits it, nor when its name
+    goes on with a word.
 
 ## Other rules
 - Lab files have this program's own format (FORMAT.md), and not that of any network simulator.

@@ -98,17 +98,24 @@ of the same names and points. So you may reword answers or add `accept` lines af
     carla: 0 of 2, unreadable
       From Carla.lab
 
-If the folder has exactly `NAME.lab`, that's used, whatever it holds. Otherwise a renamed file is. Its
-name begins with the student's and ends with `.lab`. Between those there's nothing, or text that begins
-with a space, `-`, `_` or `(`. Case doesn't matter anywhere in it. With none, the student is `missing`.
+If the folder has exactly `NAME.lab`, that's used, whatever it holds. Otherwise a renamed file may be.
+With none, the student is `missing`.
 
-If there are several, the one whose name is last in byte order is used, whatever it holds. **That's
-only a guess at the newest.** It takes `ann-v9.lab` over `ann-v10.lab`, `ann (1).lab` over
+A file *fits* a student if its name begins with theirs and ends with `.lab`, and between those there's
+nothing, or text that begins with a space, `-`, `_` or `(`. Case doesn't matter anywhere in it. It
+belongs only to the longest name in the key that fits it. It's usable only if that name, and any run of
+those four characters after it, is followed by a digit from 0 to 9 or by the final `.lab`. So
+`ann (1).lab` and `Ann_1234_file.lab` are usable, but `ann_final.lab` and `Ann_Lee.lab` just get a
+warning, since the word could be part of a classmate's name. And if bo-2 is in the key,
+`bo-2-final.lab` is graded for neither bo-2 nor bo.
+
+**Names can't settle everything.** If a classmate named ann-2 isn't in the key, as with a late student's
+key, `ann-2.lab` counts as ann's. The `From` line shows that, but `--csv` doesn't.
+
+If several files are usable, the one whose name is last in byte order is used, whatever it holds.
+**That's only a guess at the newest.** It takes `ann-9.lab` over `ann-10.lab`, `ann (1).lab` over
 `Ann (2).lab`, and `Ann.lab` over `Ann (2).lab`. So read the warnings, and to pick a file yourself,
 name it `NAME.lab`.
-
-A file that fits two students in the key belongs only to the longer name. So `ann-marie (1).lab` is
-never ann's if ann-marie is in the key. If she isn't, as with a late student's key, it counts as ann's.
 
 ## What's proved, and what's tested
 Proved, for every master:
@@ -143,8 +150,9 @@ Proved, for every master:
 - **Whose faults.** The faults that are worked out for a student are the master's, and have the names
   and points in that student's entry of the key.
 - **Whose file.** `NAME.lab` is chosen for its student whenever it's there. Any other chosen file has a
-  name that begins with the student's, compared as in a roster. No file is chosen for two students in
-  the same key. Only the chosen file is read, and then its name plays no part in its grade.
+  name that begins with the student's, compared as in a roster, and doesn't go on with a word, and no
+  longer name in the key fits it. No file is chosen for two students in the same key. Only the chosen
+  file is read, and then its name plays no part in its grade.
 - **`grade`** renames nothing and writes no file.
 
 Those steps of grading are proved separately. It's only tested that `grade` puts them together rightly:
@@ -165,8 +173,7 @@ Only tested:
 - That the audit finds nothing in a good copy, its messages and exit code, and export's warnings.
 - That `accept` lines change nobody's faults, and that a safe section which quotes one is found.
 - Reading a key, and that it's refused if the master and its seed give a different file.
-- That a renamed file is found and ends with `.lab`, that it's the last of several, and that one which
-  fits two students goes to the longer name.
+- That a usable renamed file is found, that it ends with `.lab`, and that it's the last of several.
 - What `grade` prints, that a valid hand-in can be read, and that no hand-in stops the rest.
 - Passing bytes to and from the disk, files' permissions, and what a crash or a second run at the same
   time leaves there.

@@ -108,7 +108,8 @@ fn Owners.new(students: [Text]) -> Owners {
 const separators = ascii_set(" -_(")
 
 // A file has one owner at most, who has the longest name that fits. Otherwise ann could be given
-// the points for "ann-marie (1).lab".
+// the points for "ann-2 (1).lab". It has none if a word follows that name, since the word could be
+// the rest of someone else's.
 fn Owners.of(self, file: Str) -> Text? {
   claim if @by_file_name.get(file) is some(student) { result == student }
   claim every students: List<Text> {
@@ -130,6 +131,10 @@ fn Owners.of(self, file: Str) -> Text? {
     if unicode.trim(name) != name { continue }
     student = @by_name_key.get(unicode.name_key(name)) else continue
     prove name_key_at(file, end) == unicode.name_key(student)
+
+    next = text.bytes.skip(end, separators)
+    if next < text.size and not text[next].is_digit() { return none }
+    prove has_no_word_at(file, end)
     return student
   }
 

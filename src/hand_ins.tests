@@ -1,7 +1,18 @@
 fn file_for(student: Text, files: [Text]) -> Text? { choose([student], files).get(student) }
 
-test "a renamed file is the student's name, in any case, and then nothing or a separator" {
-  file = each("Ann.lab", "ann.LAB", "ann (1).lab", "ann-2.lab", "ANN_x.Lab", "ann(.lab", "ann .lab")
+test "a renamed file is the student's name, in any case, and then separators and a digit or .lab" {
+  file = each(
+    "Ann.lab",
+    "ann.LAB",
+    "ann (1).lab",
+    "ann-2.lab",
+    "ANN_0x.Lab",
+    "ann_1234_file.lab",
+    "ann -_(9.lab",
+    "ann(.lab",
+    "ann .lab",
+  )
+
   expect file_for("ann", [file]) == file
 }
 
@@ -9,6 +20,12 @@ test "any other file isn't the student's" {
   file = each(
     "anna.lab",
     "ann2.lab",
+    "ANN_x.Lab",
+    "ann-v9.lab",
+    "ann-é.lab",
+    "ann ().lab",
+    "ann-.lab.lab",
+    "ann-\u{662}.lab",  // an Arabic digit
     "ann.v2.lab",
     "ann.lab.lab",
     "ann.lab.bak",
@@ -35,7 +52,7 @@ test "names are compared as they are in a roster, even if that changes their siz
     ("zoë", "Zoe\u{308} (1).lab"),
     ("Zoe\u{308}", "zoë_.lab"),
     ("Straße", "STRASSE-2.lab"),
-    ("Οδός", "ΟΔΌΣ_B.lab"),
+    ("Οδός", "ΟΔΌΣ_2B.lab"),
     ("Lee, Fay (b)", "lee, fay (B)(1).lab"),
   )
 
@@ -44,15 +61,15 @@ test "names are compared as they are in a roster, even if that changes their siz
 }
 
 test "the exact name is used if it's there, and otherwise the last in byte order" {
-  not_utf8 = system.decode_file_name(concat(["ann-", [u8(0x80)], ".lab"]))
+  not_utf8 = system.decode_file_name(concat(["ann-1", [u8(0x80)], ".lab"]))
   (winner, loser): (Text, Text) = each(
     ("ann.lab", "ann_2.lab"),
     ("ann.lab", "ANN.lab"),
-    ("ann-v9.lab", "ann-v10.lab"),
+    ("ann-9.lab", "ann-10.lab"),
     ("ann (1).lab", "Ann (2).lab"),
     ("Ann.lab", "Ann (2).lab"),
-    ("ann-é.lab", not_utf8),
-    (not_utf8, "ann-z.lab"),
+    ("ann-1é.lab", not_utf8),
+    (not_utf8, "ann-1z.lab"),
   )
 
   expect file_for("ann", [winner, loser]) == winner and file_for("ann", [loser, winner]) == winner
@@ -64,7 +81,12 @@ test "a file that fits two students belongs to the longer name, even if it isn't
   expect choose(students, [file, "ann (1).lab", "ann-marie.lab"])
     == Map.of_pairs([("ann", "ann (1).lab"), ("ann-marie", "ann-marie.lab")])
   expect choose(students, [file]) == Map.of_pairs([("ann-marie", file)])
-  expect choose(students, ["ann-maries.lab"]) == Map.of_pairs([("ann", "ann-maries.lab")])
+  expect choose(students, ["ann-maries.lab"]).is_empty()
+}
+
+test "a file that the longer name can't use doesn't pass to the shorter" {
+  expect choose(["bo", "bo-2"], ["bo-2-final.lab"]).is_empty()
+  expect file_for("bo", ["bo-2-final.lab"]) == "bo-2-final.lab"
 }
 
 test "a file is unused if it ends with .lab in any case, and wasn't chosen" {

@@ -594,7 +594,7 @@ test "grade takes the exact name or else the last in byte order, whatever the fi
     with scenarios {
   stdout = """
     ann: 0 of 2, unreadable
-      From ann-v9.lab
+      From ann-9.lab
     bo: 0 of 2, unreadable
       From bo(2).Lab
     carla: 0 of 2, unreadable
@@ -604,8 +604,8 @@ test "grade takes the exact name or else the last in byte order, whatever the fi
 
     """
 
-  unused: List<Text> = ["ann-v10.lab", "carla_2.lab", "dev2.LAB"]
-  with_two_hosts(five_students, ["ann-v9.lab", "bo(2).Lab", "carla.lab", "zoë_.lab"], () => {
+  unused: List<Text> = ["ann-10.lab", "ann-v10.lab", "ann-v9.lab", "carla_2.lab", "dev2.LAB"]
+  with_two_hosts(five_students, ["ann-9.lab", "bo(2).Lab", "carla.lab", "zoë_.lab"], () => {
     for name in unused { write_file("in/{name}", source.build(two_hosts)) }
     expect run_command(grade_command) == CommandResult { stdout, stderr: not_graded(unused) }
   })
@@ -641,9 +641,9 @@ test "a renamed file gets the grade and the warning that it would under the exac
 }
 
 test "a file's name can't forge a line of the grades, or control the terminal" with scenarios {
-  with_two_hosts("ann", ["ann \u{1b}.lab", "ann_\nbo: 2 of 2\u{1b}.lab"], () => {
+  with_two_hosts("ann", ["ann \u{1b}.lab", "ann_1\nbo: 2 of 2\u{1b}.lab"], () => {
     expect run_command(grade_command) == CommandResult {
-      stdout: "ann: 0 of 2, unreadable\n  From \"ann_\\nbo: 2 of 2\\u001b.lab\"\n",
+      stdout: "ann: 0 of 2, unreadable\n  From \"ann_1\\nbo: 2 of 2\\u001b.lab\"\n",
       stderr: not_graded(["ann \u{fffd}.lab"]),
     }
   })

@@ -60,7 +60,7 @@ assert all(f"{name}.lab" in graded.stderr for name in HOSTILE[1:]), graded.stder
 # The same goes for renamed files, and for a name that isn't UTF-8.
 for name in HOSTILE:
     os.rename(f"in/{name}.lab", f"in/{name}_2.LAB")
-os.rename("in/honest.lab", b"in/honest-\xff.lab")
+os.rename("in/honest.lab", b"in/honest-2\xff.lab")
 names = sorted(os.listdir("in"))
 
 graded = run("grade master --key key --in in")
@@ -68,7 +68,7 @@ assert graded.stdout.splitlines() == [
     line for name in HOSTILE for line in (f"{name}: 0 of 3, unreadable", f"  From {name}_2.LAB")
 ] + [
     "honest: 3 of 3",
-    r'  From "honest-\udbff\udeff.lab"',
+    r'  From "honest-2\udbff\udeff.lab"',
     "  Repaired f, 3 points",
 ], graded.stdout
 assert all(f"{name}_2.LAB" in graded.stderr for name in HOSTILE[1:]), graded.stderr
