@@ -83,6 +83,43 @@ test "mark records a decision in the master" with scenarios {
   })
 }
 
+const rebuild_command = "build lab.txt -o master.lab --replace"
+
+test "building again is refused if the source marks a dropped section safe, until that's changed"
+    with scenarios {
+  with_master(() => {
+    write_file("lab.txt", example + "section NOTE safe text secret")
+    expect run_command(rebuild_command) == CommandResult {}
+    expect run_command("mark master.lab NOTE drop") == CommandResult {}
+    before = contents("master.lab")
+
+    write_file("lab.txt", example + "answer Reworded\nsection NOTE safe text secret")
+    expect run_command(rebuild_command) == undrop_refusal("NOTE")
+    expect contents("master.lab") == before
+
+    expect run_command("mark master.lab NOTE safe") == CommandResult {}
+    expect run_command(rebuild_command) == CommandResult {}
+  })
+}
+
+fn undrop_refusal(tags: Str) -> CommandResult {
+  advice = "Change the source, or use mark to change the master"
+  refusal("the source marks safe what master.lab drops: {tags}. {advice}")
+}
+
+test "building again warns of a section that another program added" with scenarios {
+  with_master(() => {
+    put_section("ICON", "picture")
+    expect run_command("mark master.lab ICON safe") == CommandResult {}
+    expect run_command(rebuild_command) == CommandResult { stderr: loss_warning("ICON") }
+    expect contents("master.lab") == source.build(example)
+  })
+}
+
+fn loss_warning(tag: Str) -> Text {
+  "labmaker: warning: section {tag} was in the old master, and isn't in the new one\n"
+}
+
 test "a mark isn't lost to another command at the same time" with scenarios {
   other = each("mark master.lab ICON drop", "build lab.txt -o master.lab --replace")
   with_master(() => {
