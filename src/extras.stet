@@ -197,3 +197,25 @@ pub fn with_mark(sections: [Section], tag: Str, decision: Decision) -> List<Sect
   extras[at].decision = decision
   sections.filter(section => section.tag != marks_tag) + [marks_section(extras)]
 }
+
+// No tag that the first file drops is safe in the second, whatever their sections hold.
+pub spec fn keeps_drops(before: [u8], after: [u8]) -> Bool {
+  every was in in_file(before) {
+    every now in in_file(after) {
+      if was.section.tag == now.section.tag and was.decision is :drop { now.decision is not :safe }
+    }
+  }
+}
+
+// Returns a file's unknown sections. One that's damaged, or isn't a lab file, has none.
+pub fn in_file(bytes: [u8]) -> List<Extra> {
+  claim every sections: List<Section> {
+    if bytes == container.file_bytes(sections)
+        and container.has_distinct_tags(sections)
+        and from_sections(sections) returns found {
+      result == found
+    }
+  }
+
+  from_sections(container.decode(bytes)) catch _ { [] }
+}

@@ -116,6 +116,8 @@ fn build(source_file: cli.File, options: Build) {
   if io.is_same_file(source_file.path(), out) { refuse("the master can't replace its source") }
   check_place(:master, out, source_file.path())
   io.update_private(out, existing => {
+    claim if succeeds and existing is some(bytes) { extras.keeps_drops(bytes, result) }
+
     if existing is some(bytes) and bytes != master and not options.replace {
       refuse("{options.out} exists. To replace it, add --replace")
     }

@@ -120,6 +120,50 @@ fn loss_warning(tag: Str) -> Text {
   "labmaker: warning: section {tag} was in the old master, and isn't in the new one\n"
 }
 
+// What the old master and the new source each say of one tag. With none, they have no such section.
+data Rebuilt { before: Decision?, after: Decision?, is_reworded: Bool }
+
+fn section_line(tag: Str, decision: Decision?, body: Str) -> Text {
+  decision.map(chosen => "section {tag} {chosen.name} text {body}\n") else ""
+}
+
+test "building again is refused exactly when it would undo a drop, and warns of each lost tag" (
+  cases: [Rebuilt; 3],
+) with scenarios {
+  var old_source = "title Old\n", new_source = "title New\n", undone = List<Text>(), stderr = ""
+  for at, case in cases {
+    tag = "TAG{at}"
+    old_source.add(section_line(tag, case.before, "first"))
+    new_source.add(section_line(tag, case.after, if case.is_reworded { "second" } else { "first" }))
+    if case.before == :drop and case.after == :safe { undone.push(tag) }
+    if case.before is not none and case.after is none { stderr.add(loss_warning(tag)) }
+  }
+
+  with_master(() => {
+    write_file("master.lab", source.build(old_source))
+    write_file("lab.txt", new_source)
+    result = run_command(rebuild_command)
+    if undone.is_empty() {
+      expect result == CommandResult { stderr }
+      expect contents("master.lab") == source.build(new_source)
+    } else {
+      expect result == undrop_refusal(undone.join(", "))
+      expect contents("master.lab") == source.build(old_source)
+    }
+  })
+}
+
+test "a drop isn't undone by a build at the same time" with scenarios {
+  commands: List<Text> = [rebuild_command, "mark master.lab NOTE drop"]
+  first = each(0, 1)
+  with_master(() => {
+    write_file("master.lab", source.build("title Old\nsection NOTE safe text secret"))
+    write_file("lab.txt", "title New\nsection NOTE safe text secret")
+    check_concurrent(commands[first], commands[1 - first], reads: ["show master.lab"])
+    expect run_command("show master.lab").stdout.contains("NOTE drop")
+  })
+}
+
 test "a mark isn't lost to another command at the same time" with scenarios {
   other = each("mark master.lab ICON drop", "build lab.txt -o master.lab --replace")
   with_master(() => {
