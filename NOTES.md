@@ -24,6 +24,7 @@ None.
 13. A renamed file that's used gets the score and status that it would get as `NAME.lab`.
 14. A file is never graded for anyone but the longest name in the key that fits it, nor when its name
     goes on with a word.
+15. Building again never turns a dropped section into a safe one.
 
 ## Other rules
 - Lab files have this program's own format (FORMAT.md), and not that of any network simulator.
@@ -43,6 +44,8 @@ None.
   a section unless the string is in the title, a task, a device, a port or a general hint.
 - A student's cables and settings are sorted. Their faults' hints follow the general ones.
 - `drop` leaves a section out of students' files, and keeps it in the master.
+- `build --replace` compares only with the file that it replaces. One that's damaged, or isn't a lab
+  file, has no sections to drop or lose. A section whose mark has lapsed is undecided, and not dropped.
 - An export never replaces a folder or a different key. One that's stopped can leave its key with no
   folder, or a private `.partial-tree-of-` folder. Running it again finishes the job.
 - An export refuses a key whose folder, or one above it, has a student's file from any export. That's

@@ -17,7 +17,7 @@ grades the files that they hand in.
 
 | Command | What it does |
 |-|-|
-| `build SOURCE --out MASTER` | Builds a master from text, and refuses to put it among students' files. It takes `--replace` to overwrite a different file. |
+| `build SOURCE --out MASTER` | Builds a master from text, and refuses to put it among students' files. It takes `--replace` to overwrite a different file, as [below](#changing-a-master). |
 | `show FILE` | Prints a master or a copy as a source, which you can edit and build again. |
 | `mark MASTER TAG safe\|drop\|undecided` | Decides whether students get a section that another program added. Export is blocked while any is undecided, and a mark lapses if its section changes. |
 | `export MASTER --roster FILE --seed TEXT --points N --out FOLDER --key FILE` | Writes `NAME.lab` for each line of the roster into a new folder, and the key outside it and outside any earlier export's folder. |
@@ -65,6 +65,21 @@ fault bad-settings 3
 section NOTE safe text "Room 12"   # An unknown section. Its contents may also be in hex.
 ```
 
+### Changing a master
+Your source doesn't know what `mark` or another program has done to the master. So to reword an answer,
+edit what `show` prints, which has every section and its mark. It has the answers too, so keep it from
+students.
+
+    out/labmaker show master.lab > edited.txt
+    # Reword the answers in edited.txt.
+    out/labmaker build edited.txt --out master.lab --replace
+
+If the old master drops a section and the source marks that tag safe, whatever its contents, `build`
+refuses and leaves the master alone. Change the source, or use `mark` first.
+
+If the old master has an unknown section whose tag the source lacks, `build` warns of it and still
+replaces the master. If that section was safe, the keys that you exported with it are then refused.
+
 ## Grading
     ann: 1 of 3
       Repaired no-dns, 2 points
@@ -89,7 +104,8 @@ master could explain (NOTES.md). There's a warning for those two, and for each f
 each student.
 
 The key is refused unless the master still gives each student the very file that's listed, and faults
-of the same names and points. So you may reword answers or add `accept` lines after exporting.
+of the same names and points. So you may reword answers or add `accept` lines after exporting, by
+[editing what `show` prints](#changing-a-master).
 
 ### Renamed files
     ann: 2 of 2
@@ -135,7 +151,7 @@ Proved, for every master:
   in nothing else.
 - **Unknown sections.** No student's file is made while one is undecided. One is safe only if the
   master has a mark with its tag, its hash and the code for safe. Marking one changes no other's
-  decision.
+  decision. `build` never replaces a master that can be read, and drops a tag, with one where it's safe.
 - **The audit.** A copy with no findings is, byte for byte, the file that this master makes for some
   faults that it allows together. None of its safe sections has an answer's exact bytes, unless that
   student gets the same text anyway, as in a hint. An answer that's reworded, compressed, escaped or in
@@ -167,6 +183,7 @@ Only tested:
 - Reading sources and rosters, `show`, the tag of each kind of record, and reading a fault's points
   from their digits.
 - That a valid master is accepted, and that a damaged one is refused.
+- That `build` refuses no other change of a mark, and warns of each section that's lost.
 - The order of a student's records, that none is repeated, and that a seed repeats.
 - That each student gets a file under their own name, and that the key's words match those files.
 - That the search near a key or a master finds any students' files that are there.

@@ -219,3 +219,16 @@ pub fn in_file(bytes: [u8]) -> List<Extra> {
 
   from_sections(container.decode(bytes)) catch _ { [] }
 }
+
+// Returns the tags that were dropped before, and are safe after.
+pub fn undone_drops(before: [Extra], after: [Extra]) -> List<Tag> {
+  safe = Set.of(after.filter(extra => extra.decision is :safe).map(extra => extra.section.tag))
+  before
+    .filter(extra => extra.decision is :drop and safe.has(extra.section.tag))
+    .map(extra => extra.section.tag)
+}
+
+pub fn lost_tags(before: [Extra], after: [Extra]) -> List<Tag> {
+  kept = Set.of(after.map(extra => extra.section.tag))
+  before.map(extra => extra.section.tag).filter(tag => not kept.has(tag))
+}

@@ -153,6 +153,37 @@ test "building again is refused exactly when it would undo a drop, and warns of 
   })
 }
 
+test "a damaged master drops nothing, and nor does a mark that has lapsed" with scenarios {
+  with_master(() => {
+    write_file("lab.txt", "title T\nsection NOTE safe text secret")
+    write_file("master.lab", source.build("title T\nsection NOTE drop text secret"))
+    if each(false, true) {
+      put_section("NOTE", "changed")
+    } else {
+      write_file("master.lab", contents("master.lab")[..20])
+    }
+
+    expect run_command(rebuild_command) == CommandResult {}
+  })
+}
+
+test "an answer that's reworded in what show prints keeps the sections, their marks and the key"
+    with scenarios {
+  with_master(() => {
+    put_section("ICON", "picture")
+    put_section("NOTE", "secret")
+    expect run_command("mark master.lab ICON safe") == CommandResult {}
+    expect run_command("mark master.lab NOTE drop") == CommandResult {}
+    expect run_command(export_command()).exit_code == 0
+
+    reworded = edited(run_command("show master.lab").stdout, [("is unplugged", "has no cable")])
+    write_file("lab.txt", reworded)
+    expect run_command(rebuild_command) == CommandResult {}
+    expect run_command("show master.lab").stdout == reworded
+    expect run_command("grade master.lab --key key --in out").exit_code == 0
+  })
+}
+
 test "a drop isn't undone by a build at the same time" with scenarios {
   commands: List<Text> = [rebuild_command, "mark master.lab NOTE drop"]
   first = each(0, 1)
