@@ -477,6 +477,25 @@ test "a safe section that quotes an answer is exported with a warning, and fails
   })
 }
 
+test "a safe section can't hide an answer in UTF-16 or in JSON" with scenarios {
+  finding = "section NOTE is marked safe, but quotes a worked answer\n"
+  answer = `Run "no mtu" on r.`
+  body = each(
+    answer.bytes.flat_map(byte => [byte, 0]),
+    answer.bytes.flat_map(byte => [0, byte]),
+    copy `{"note": "Run \"no mtu\" on r."}`.bytes,
+  )
+
+  with_master(() => {
+    lines = "answer {listing.quoted(answer)}\nsection NOTE safe hex {codec.hex(body)}"
+    write_file("master.lab", source.build(example + lines))
+    exported = run_command(export_command())
+    expect exported.exit_code == 0 and exported.stderr == "labmaker: warning: {finding}"
+    expect run_command("audit out/bo.lab --master master.lab")
+      == CommandResult { exit_code: 1, stdout: "out/bo.lab: {finding}" }
+  })
+}
+
 // The example's key for the seed "autumn", as the program wrote it before it could grade.
 const older_key: Str = embed "../test/older-key.txt"
 const grade_command = "grade master.lab --key key --in in"
