@@ -1,3 +1,4 @@
+import codec
 import crc
 import ./draw { Deck }
 import ./source
@@ -151,6 +152,60 @@ test "a safe section that quotes an accepted repair is warned of and found, but 
   found: List<Finding> = if is_found { [:repair_in_section("HELP")] } else { [] }
   expect auditor.warnings() == found
   expect auditor.findings(handout.copy_with(master, [])) == found
+}
+
+type Form = exact | little_endian | big_endian | escaped
+
+fn written(text: Str, form: Form) -> List<u8> {
+  units = text.char_list().flat_map(char => code_units(Int(char)))
+  match form {
+    :exact => copy text.bytes
+    :little_endian => units.flat_map(unit => [u8(unit % 256), u8(unit / 256)])
+    :big_endian => units.flat_map(unit => [u8(unit / 256), u8(unit % 256)])
+    :escaped => {
+      shown = quoted(text)
+      copy shown.bytes[1..shown.size - 1]
+    }
+  }
+}
+
+fn code_units(code: Int) -> List<Int> {
+  above = code - 0x1_0000
+  if above < 0 { [code] } else { [0xd800 + above / 1024, 0xdc00 + above % 1024] }
+}
+
+// Returns export's warnings, and the audit of a copy that has the lab's one fault. The lines come
+// just below that fault, and the body is a safe section's.
+fn verdicts(lines: Str, body: [u8]) -> (List<Finding>, List<Finding>) {
+  text = "title T\ndevice r router\nfault slow 1\n  set r speed 10\n{lines}"
+  master = lab_file.read(source.build("{text}\nsection HELP safe hex {codec.hex(body)}"))
+  auditor = Auditor.new(master)
+  (auditor.warnings(), auditor.findings(handout.copy_with(master, master.lab.faults.values())))
+}
+
+test "any answer or repair is treated alike in each form, wherever it is in a section" (
+  drawn: Text,
+  before: List<u8>,
+  after: List<u8>,
+) {
+  text = drawn + each("!?", " \"é\\\n\u{9b}\u{1f4a1}")
+  word = listing.word(text)
+  answer: List<Finding> = [:answer_in_section("HELP")]
+  repair: List<Finding> = [:repair_in_section("HELP")]
+  for form in Form.all {
+    body = before + written(text, form) + after
+    expect verdicts("answer {word}", body) == (answer, answer)
+    expect verdicts("  answer {word}", body) == (answer, answer)
+    expect verdicts("  hint {word}\nanswer {word}", written(text, form)) == (answer, [])
+    expect verdicts("  accept r k {word}", written("r k {word}", form)) == (repair, repair)
+  }
+}
+
+test "in no form is part of an answer a leftover, or an answer that everyone gets anyway" {
+  text = `Run "no mtu" on r.`
+  form = each(Form.all)
+  expect verdicts("answer {quoted(text)}", written(text.trim_suffix("."), form)) == ([], [])
+  expect verdicts("hint {quoted(text)}\nanswer {quoted(text)}", written(text, form)) == ([], [])
 }
 
 test "an order that points at the fault is found" {
