@@ -61,8 +61,7 @@ None.
 - An audit accepts only a file that this master could give a student, byte for byte. So it also
   reports a copy that's damaged, is from another master, has a forbidden pair, lacks a safe section,
   or has values that a student typed in. It takes an undecided section as dropped. It doesn't check a
-  copy's points, so one with no faults is clean. It can't recognize an answer or a repair that's
-  reworded or compressed inside a safe section.
+  copy's points, so one with no faults is clean.
 - An `accept` line needs only an owner that exists. One whose value the student was given never
   repairs anything.
 - A key is malformed if it isn't UTF-8, has a line that no export would write there, lists no

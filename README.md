@@ -65,6 +65,14 @@ fault bad-settings 3
 section NOTE safe text "Room 12"   # An unknown section. Its contents may also be in hex.
 ```
 
+### Answers in a safe section
+If a safe section quotes a worked answer, or an accepted repair as `OWNER KEY VALUE`, export warns of it
+and the audit reports it. They look for four forms: the exact text, UTF-16 in each byte order, and the
+text with the escapes that `show` writes inside double quotes, as in `Run \"no mtu\" on r.`
+
+**Other forms aren't found.** Those include text that's reworded, compressed, in base64 or UTF-32, or
+escaped in another way, as by JSON that writes `\u00e9` for é.
+
 ### Changing a master
 Your source doesn't know what `mark` or another program has done to the master. So to reword an answer,
 edit what `show` prints, which has every section and its mark. It has the answers too, so keep it from
@@ -154,8 +162,7 @@ Proved, for every master:
   decision. `build` never replaces a master that can be read, and drops a tag, with one where it's safe.
 - **The audit.** A copy with no findings is, byte for byte, the file that this master makes for some
   faults that it allows together. None of its safe sections has an answer's exact bytes, unless that
-  student gets the same text anyway, as in a hint. An answer that's reworded, compressed, escaped or in
-  another encoding, such as UTF-16, isn't found.
+  student gets the same text anyway, as in a hint. Finding the other three forms is only tested.
 - **The key and the master** are saved by `export` and `build` only after a search for students' files
   near them has found none. The key is saved before the export lets the students' folder appear.
 - **Reading.** When a file is accepted, none of its records or unknown sections is lost, changed or
@@ -189,6 +196,7 @@ Only tested:
 - That the search near a key or a master finds any students' files that are there.
 - That the audit finds nothing in a good copy, its messages and exit code, and export's warnings.
 - That `accept` lines change nobody's faults, and that a safe section which quotes one is found.
+- That an answer or a repair is found in UTF-16, or with escapes.
 - Reading a key, and that it's refused if the master and its seed give a different file.
 - That a usable renamed file is found, that it ends with `.lab`, and that it's the last of several.
 - What `grade` prints, that a valid hand-in can be read, and that no hand-in stops the rest.

@@ -46,7 +46,7 @@ pub fn Finding.message(self) -> Text {
   }
 }
 
-// A section that's marked safe has the exact text of this answer.
+// A section that's marked safe has the text of this answer, in one of its forms.
 data Quote { tag: Tag, answer: Text }
 
 // What a master allows, worked out once for any number of copies.
@@ -119,11 +119,24 @@ fn quotes_in(sections: [Section], answers: [Text]) -> List<Quote> {
   var quotes = List<Quote>()
   for section in sections {
     for answer in answers {
-      if section.body.contains(answer) { quotes.push(Quote { tag: section.tag, answer }) }
+      if has_form_of(section.body, answer) { quotes.push(Quote { tag: section.tag, answer }) }
     }
   }
 
   quotes
+}
+
+// Looks for the exact text, for UTF-16 in each byte order, and for the escapes that `show` writes.
+fn has_form_of(body: [u8], text: Str) -> Bool {
+  claim if body.contains(text) { result }
+
+  units = text.to_utf16()
+  shown = quoted(text)
+  escaped = shown.bytes[1..shown.size - 1]
+  body.contains(text)
+    or body.contains(units.flat_map(unit => copy unit.le_bytes()[..]))
+    or body.contains(units.flat_map(unit => copy unit.be_bytes()[..]))
+    or (escaped != text.bytes and body.contains(escaped))
 }
 
 fn texts_students_see(sources: [Record]) -> Set<Text> {
