@@ -380,6 +380,27 @@ test "the key can go beside masters, and below the master's folder whatever that
   })
 }
 
+test "the key and the master can't go beside bo.LAB, or in a class's folder that can't be listed"
+    with scenarios {
+  (secret, command) =
+    each(("key", export_command("late", "out/secret")), ("master", "build lab.txt -o out/secret"))
+
+  with_master(() => {
+    write_file("class", "bo")
+    expect run_command(export_command()).exit_code == 0
+    reason = if each(false, true) {
+      io.rename("out/bo.lab", "out/bo.LAB")
+      "has students' files, such as /here/out/bo.LAB"
+    } else {
+      file_details.chmod("out", 0o300)
+      "can't be listed, since it may have students' files"
+    }
+
+    expect run_command(command) == refusal("the {secret} can't go in a folder that {reason}")
+    expect read_file_bytes("out/secret") is none and read_file_bytes("late/bo.lab") is none
+  })
+}
+
 // What a name in a folder can be. The first four lead to a file.
 type Entry = file | link | link_outside | link_to_link | dangling_link | link_to_itself | folder
 
