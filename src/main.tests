@@ -401,6 +401,53 @@ test "the key and the master can't go beside bo.LAB, or in a class's folder that
   })
 }
 
+// The secret goes in the folder `own`.
+table Place | path: Str {
+  own       | "top/own"
+  above     | "top"
+  elsewhere | "side"
+}
+
+data Layout {
+  secret: Secret,
+  origin: Place,
+  students_file: Place,
+  capitals: [Bool; 3],  // in the ending of the student's file
+  can_list_own: Bool,
+  can_list_above: Bool,
+}
+
+fn Layout.is_refused(self) -> Bool {
+  if @secret is :master and @origin is :own { return false }
+  not @can_list_own
+    or @students_file is :own
+    or (@students_file is :above and @can_list_above and @origin is :elsewhere)
+}
+
+test "a secret is saved exactly when its folder is known to be clear, and none is seen above" (
+  layout: Layout,
+) with scenarios {
+  ending = List.filled_by(3, at => (if layout.capitals[at] { "LAB" } else { "lab" })[at..at + 1])
+  origin = "{layout.origin.path}/origin"
+  with_master(() => {
+    expect run_command(export_command()).exit_code == 0
+    write_file("top/own/note", "")
+    write_file("{layout.students_file.path}/bo.{ending.join("")}", contents("out/bo.lab"))
+    write_file(origin, contents(if layout.secret is :key { "master.lab" } else { "lab.txt" }))
+    if not layout.can_list_own { file_details.chmod("top/own", 0o300) }
+    if not layout.can_list_above { file_details.chmod("top", 0o300) }
+
+    result = run_command(match layout.secret {
+      :key => export_command("late", "top/own/secret").replace("master.lab", origin)
+      :master => "build {origin} -o top/own/secret"
+    })
+
+    expect result.exit_code == if layout.is_refused() { 1 } else { 0 }
+    expect (read_file_bytes("top/own/secret") is none) == layout.is_refused()
+    if layout.is_refused() { expect read_file_bytes("late/bo.lab") is none }
+  })
+}
+
 // What a name in a folder can be. The first four lead to a file.
 type Entry = file | link | link_outside | link_to_link | dangling_link | link_to_itself | folder
 
