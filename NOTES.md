@@ -49,11 +49,15 @@ None.
 - An export never replaces a folder or a different key. One that's stopped can leave its key with no
   folder, or a private `.partial-tree-of-` folder. Running it again finishes the job.
 - An export refuses a key whose folder, or one above it, has a student's file from any export. That's
-  a `.lab` file or a link to one, other than the master, with no section that's only for the
-  instructor, so another master with no faults or answers counts. The key's own folder always counts,
-  but a higher one doesn't if the master is inside it too.
+  a file or a link to one, other than the master, that ends with `.lab` in any case and has no section
+  that's only for the instructor, so another master with no faults or answers counts. A file that I'm
+  not allowed to read doesn't. The key's own folder always counts, but a higher one doesn't if the
+  master is inside it too.
 - `build` refuses such a place for its master too, but doesn't count any folder that the source is
   inside.
+- If the key's or master's own folder counts and can't be listed, that's refused with exit 1. A higher
+  one that can't be listed is passed over. A path through a folder that can't even be entered is exit 2,
+  like any file that can't be written.
 - In the key, `unset` means that a setting is missing, and `"unset"` that its value is that word.
 - Only their owner can read the master that `build` writes, and the key.
 - In a roster, blank lines and those that begin with `#` are skipped. A name can't begin with a dot,

@@ -193,7 +193,8 @@ Only tested:
 - That `build` refuses no other change of a mark, and warns of each section that's lost.
 - The order of a student's records, that none is repeated, and that a seed repeats.
 - That each student gets a file under their own name, and that the key's words match those files.
-- That the search near a key or a master finds any students' files that are there.
+- That the search near a key or a master finds any students' files that are there, and refuses their
+  own folder if it can't be listed.
 - That the audit finds nothing in a good copy, its messages and exit code, and export's warnings.
 - That `accept` lines change nobody's faults, and that a safe section which quotes one is found.
 - That an answer or a repair is found in UTF-16, or with escapes.

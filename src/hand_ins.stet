@@ -75,7 +75,7 @@ spec fn is_separator(byte: u8) -> Bool { byte is ' ' | '-' | '_' | '(' }
 // Returns the lab files that weren't chosen for anyone.
 pub fn unused(files: [Text], chosen: Map<Text, Text>) -> List<Text> {
   used = Set.of(chosen.values())
-  files.filter(file => stem(file) is not none and not used.has(file))
+  files.filter(file => roster.stem(file) is not none and not used.has(file))
 }
 
 // A name that isn't UTF-8 is listed with escapes, which don't sort as its bytes do.
@@ -118,7 +118,7 @@ fn Owners.of(self, file: Str) -> Text? {
 
   if @by_file_name.get(file) is some(student) { return student }
 
-  text = try stem(file)
+  text = try roster.stem(file)
   for end in reverse 0..=text.size {
     invariant every longer in end + 1..=text.size {
       if name_key_at(file, longer) is some(key) { not @by_name_key.has(key) }
@@ -139,12 +139,4 @@ fn Owners.of(self, file: Str) -> Text? {
   }
 
   none
-}
-
-// Returns what comes before .lab, which may be in any case.
-fn stem(file: Str) -> Str? {
-  claim if result is some(text) { text.size == file.size - 4 and file.starts_with(text) }
-
-  ending = file.last_bytes(roster.extension.size)
-  if ending.lower_ascii() == roster.extension { file.strip_suffix(ending) } else { none }
 }

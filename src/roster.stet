@@ -7,6 +7,14 @@ pub const extension = ".lab"
 
 pub fn file_name(student: Str) -> Text { "{student}{extension}" }
 
+// Returns what comes before .lab, which may be in any case.
+pub fn stem(file: Str) -> Str? {
+  claim if result is some(text) { text.size == file.size - 4 and file.starts_with(text) }
+
+  ending = file.last_bytes(extension.size)
+  if ending.lower_ascii() == extension { file.strip_suffix(ending) } else { none }
+}
+
 // Blank lines, and those that begin with #, are skipped.
 pub fn parse(text: Str) -> List<Text> {
   var students = List<Text>(), keys = Set<Text>()
