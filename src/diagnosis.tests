@@ -1,3 +1,4 @@
+import random
 import ./lab_file
 import ./source
 
@@ -56,4 +57,58 @@ test "a copy is settled quickly when each change could be either of two faults" 
   hint_count = each(0, 30, 60, 61)
   found = names_found(changes + "hint look\n".repeat(hint_count), master.join(""))
   expect found.map(names => names.count("loud")) == if hint_count <= 60 { hint_count } else { none }
+}
+
+// What a fault's hint speaks of. So it's shared by a PC's settings, by all PCs, or by both.
+type Topic = key | pc | anything
+type Level = List<Topic> where it.size <= 2
+type Levels = List<Level> where 1 <= it.size <= 4
+
+// Each of a PC's three settings is broken in the same way at each level.
+fn hints_at(setting: Int, level: Level) -> List<Text> {
+  level.map(topic => match topic {
+    :key => "key{setting % 3}"
+    :pc => "pc{setting / 3}"
+    :anything => "look"
+  })
+}
+
+type Edit = keep | remove(u8) | repeat(u8, u8)
+
+fn edited(take hints: List<Text>, change: Edit) -> List<Text> {
+  if hints.is_empty() { return hints }
+  match change {
+    :keep => {}
+    :remove(at) => _ = hints.remove(Int(at) % hints.size)
+    :repeat(from, to) =>
+      hints.insert(Int(to) % (hints.size + 1), copy hints[Int(from) % hints.size])
+  }
+
+  hints
+}
+
+// The test's time limit is what stops a search that tries each way to give out the levels.
+test "a copy of ten PCs is settled quickly, whatever its levels share and even with a hint edited" (
+  levels: Levels,
+  seed: u64,
+  change: Edit,
+) {
+  var master = "", changes = "", runs = List<List<Text>>(), rng = random.new(seed)
+  for setting in 0..30 {
+    for at, level in levels {
+      master.add("fault f{setting}-{at} 1\n set r k{setting} bad\n")
+      for hint in hints_at(setting, level) { master.add(" hint {hint}\n") }
+    }
+
+    changes.add("setting r k{setting} bad\n")
+    runs.push(hints_at(setting, levels[rng.below(levels.size)]))
+  }
+
+  rng.shuffle(edit runs)
+  hints = edited(runs.flat_map(run => run), change)
+  student = lab_of(changes + hints.map(hint => "hint {hint}\n").join(""))
+  match faults_in(student, lab_of(master)) {
+    some(faults) => expect faults.size == 30 and faults.flat_map(fault => fault.hints) == hints
+    none => expect change is not :keep
+  }
 }
