@@ -206,7 +206,7 @@ Only tested:
 
 src/model.tests compares exports and audits with a plain model, src/scoring.tests does the same for
 scores and src/hand_ins.tests for the choice of files, and test/large_class.py reads a large export
-with a reader of its own.
+with a reader of its own. test/graded_hints.py times audits of faults that share their hints.
 `stet prove --list-claims` prints the claims.
 
 ## Speed
@@ -218,5 +218,10 @@ happen for a small total, if most faults' points share a divisor and more than e
 Grading those 300 files takes under a second too. It repeats the export's search to check the key, so
 it's slow wherever that is.
 
-An audit takes milliseconds for a copy of that lab. It searches for the copy's faults too, which could
-be slow only if many of the master's faults make the same changes or have the same hints.
+An audit takes milliseconds for a copy of that lab. It searches for the copy's faults too, and is as
+quick when dozens of settings each break as easy, medium or hard, with shared hints. That search is also
+exact, so it could still be slow if a copy has dozens of faults that share hints, and either many of
+them overlap only in part or exclude each other, or its hints could be divided among them in many ways.
+
+Export and audit search each safe section for every form of every answer and repair. With 600 of each,
+that takes about a second for 12 MB.

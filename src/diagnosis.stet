@@ -3,13 +3,18 @@
 // It takes a search, since two faults may make the same change, and one may do the work of two
 // others. The audit goes on to compare the copy with the file that those faults would make.
 import ./draw
+import ./hint_runs { Run }
 import ./lab { Fault, Lab }
 import ./network { Change }
 
 // Something that a fault leaves in a copy.
 type Clue = change(Change) | hint(Text)
 
-data Suspect { fault: read Fault, clues: List<Clue> }
+data Suspect {
+  fault: read Fault,
+  clues: List<Clue>,
+  changes: List<Int>,  // their positions among the copy's, in order
+}
 
 // Returns faults that can be drawn together and would make this copy, in the order of its hints.
 pub fn faults_in(student: Lab, master: Lab) -> List<Fault>? {
@@ -21,7 +26,9 @@ pub fn faults_in(student: Lab, master: Lab) -> List<Fault>? {
 
   var suspects = List<Suspect>()
   for _, fault in master.faults {
-    suspect = Suspect { fault, clues: clues(fault.changes, fault.hints) }
+    own = clues(fault.changes, fault.hints)
+    changes = own[..fault.changes.size].filter_map(clue => unexplained.position(clue)).sorted()
+    suspect = Suspect { fault, clues: own, changes }
     if suspect.fits(unexplained) { suspects.push(suspect) }
   }
 
@@ -43,7 +50,12 @@ fn Suspect.fits(self, unexplained: Map<Clue, Int>) -> Bool {
   @clues.all(clue => @clues.count(other => other == clue) <= (unexplained.get(clue) else 0))
 }
 
-type Inquiry { hints: [Text], unexplained: Map<Clue, Int>, chosen: List<Fault> = [] }
+type Inquiry {
+  hints: [Text],
+  unexplained: Map<Clue, Int>,
+  chosen: List<Fault> = [],
+  has_guessed_wrong: Bool = false,
+}
 
 // Explains the rest of the clues by the suspects whose positions are in `open`.
 fn Inquiry.solve(edit self, suspects: [Suspect], take open: List<Size>) -> List<Fault>? {
@@ -72,6 +84,7 @@ fn Inquiry.solve(edit self, suspects: [Suspect], take open: List<Size>) -> List<
     if @solve(suspects, still_open) is some(faults) { return faults }
     for clue in suspect.clues { @unexplained.increment(clue) }
     _ = @chosen.pop()
+    @has_guessed_wrong = true
   }
 
   none
@@ -83,8 +96,8 @@ spec fn can_join(chosen: [Fault], suspects: [Suspect], open: [Size]) -> Bool {
   }
 }
 
-// Returns a suspect for the clue that has the fewest to spare, or none if a clue has too few. So
-// what's certain is settled first, and most copies need no guess at all.
+// Returns a suspect for the clue that has the fewest to spare, or none if the open ones can't
+// explain the copy. So what's certain is settled first, and most copies need no guess at all.
 fn Inquiry.next_to_try(self, suspects: [Suspect], open: [Size]) -> Size? {
   claim if result is some(at) { open.has(at) }
 
@@ -100,7 +113,30 @@ fn Inquiry.next_to_try(self, suspects: [Suspect], open: [Size]) -> Size? {
   entries = spare.entry_list()
   scarcest = try entries.min_by(entry => entry.value)
   if scarcest.value < 0 { return none }
+
+  // Counts can't show that the hints' order is impossible, or that the suspects who'd give them
+  // exclude each other, and without this every later guess would be tried first. It costs more than
+  // a guess does, so it waits until one has gone wrong.
+  if scarcest.value > 0 and @has_guessed_wrong {
+    _ = try hint_runs.split(@hints, @groups(suspects, open))
+  }
+
   open.first_where(at => suspects[at].clues.has(scarcest.key))
+}
+
+// Returns the hints that each chosen fault gives, and that each group of open suspects could. A
+// group's suspects share their first change, so at most one of them was planted.
+fn Inquiry.groups(self, suspects: [Suspect], open: [Size]) -> List<List<Run>> {
+  var groups = Map<Int, List<Run>>(), later = Set<Int>()
+  for at in open {
+    changes = suspects[at].changes
+    groups.get_or_insert(changes[0], []).push(suspects[at].fault.hints)
+    later.extend(changes[1..])
+  }
+
+  // A group may give nothing, if a suspect in another one makes its change too.
+  @chosen.map(fault => [fault.hints])
+    + groups.map((change, runs) => if later.has(change) { runs + [[]] } else { runs })
 }
 
 // Returns the faults in an order that gives these hints, each fault's together.
@@ -109,27 +145,17 @@ fn in_order_of(hints: [Text], faults: [Fault]) -> List<Fault>? {
     draw.are_allowed_from(faults, ordered)
   }
 
-  order = try run_order(hints, faults, List.filled_by(faults.size, at => Size(at)))
+  runs = try hint_runs.split(hints, faults.map(fault => [fault.hints]))
+  order = run_order(runs, faults, List.filled_by(faults.size, at => Size(at)))
   order.map(at => copy faults[at])
 }
 
-fn run_order(hints: [Text], faults: [Fault], left: [Size]) -> List<Size>? {
-  claim if result is some(order) {
-    (every at in order { left.has(at) }) and if has_no_repeats(left) { has_no_repeats(order) }
-  }
+fn run_order(runs: [Run], faults: [Fault], left: [Size]) -> List<Size> {
+  claim (every at in result { left.has(at) }) and if has_no_repeats(left) { has_no_repeats(result) }
 
-  if hints.is_empty() { return copy left }
-
-  var tried = Set<List<Text>>()
-  for first in left {
-    run = faults[first].hints
-    if run.is_empty() or hints.first_items(run.size) != run or not tried.add(run) { continue }
-    if run_order(hints[run.size..], faults, left.filter(at => at != first)) is some(rest) {
-      return [first] + rest
-    }
-  }
-
-  none
+  run = runs.first() else return copy left
+  first = left.first_where(at => faults[at].hints == run) else panic("each run is a fault's")
+  [first] + run_order(runs[1..], faults, left.filter(at => at != first))
 }
 
 spec fn has_no_repeats(positions: [Size]) -> Bool {

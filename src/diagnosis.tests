@@ -112,3 +112,30 @@ test "a copy of ten PCs is settled quickly, whatever its levels share and even w
     none => expect change is not :keep
   }
 }
+
+// So many faults on so few settings make the search guess wrong, and then rule guesses out.
+test "a copy's faults are found when some do the work of several, or avoid each other" (seed: u64) {
+  var master = "", rng = random.new(seed)
+  for at in 0..20 {
+    master.add("fault f{at} 1\n")
+    for setting in Set.of(List.filled_by(1 + rng.below(2), _ => rng.below(6))) {
+      master.add(" set r k{setting} bad\n")
+    }
+
+    for _ in 0..rng.below(3) { master.add(" hint h{rng.below(3)}\n") }
+    if at > 0 and rng.below(4) == 0 { master.add(" avoid f{rng.below(at)}\n") }
+  }
+
+  lab = lab_of(master)
+  var shuffled = lab.faults.values(), planted = List<Fault>()
+  rng.shuffle(edit shuffled)
+  for fault in shuffled {
+    if planted.all(other => draw.can_combine(fault, other)) { planted.push(fault) }
+  }
+
+  network = lab.network.changed_by(planted.flat_map(fault => fault.changes))
+  hints = planted.flat_map(fault => fault.hints)
+  found = faults_in(Lab { network, hints }, lab) else panic("no faults were found")
+  expect lab.network.changed_by(found.flat_map(fault => fault.changes)) == network
+  expect found.flat_map(fault => fault.hints) == hints
+}
