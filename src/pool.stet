@@ -87,9 +87,7 @@ fn row_for(record: Record, edit place_of: Map<Text, Size>) -> Row {
   claim every text, _ in place_of { (old place_of).has(text) or record.fields.has(text) }
 
   var places = List<Size>()
-  for at, text in record.fields {
-    invariant places.size == at
-
+  for text in record.fields {
     next_place = place_of.size
     places.push(place_of.get_or_insert(text, next_place))
   }

@@ -160,7 +160,6 @@ pub fn Search.first_choice(edit self, order: [Size], points: Size) -> List<Size>
   spec all = open
   var plan = try @find(open, points)
   for step, at in order {
-    invariant identical(@given, old @given)
     invariant is_choice(@given, all, chosen, points - left) and is_choice(@given, open, plan, left)
     invariant every other: Size {
       if open.has(other) {
