@@ -868,3 +868,24 @@ test "a late student's file doesn't take the place of a student's own" with scen
     }
   })
 }
+
+test "grade uses the files whose names go on with a digit, and only for the longest name"
+    with scenarios {
+  stdout = """
+    ann: 0 of 2, unreadable
+      From "ann (1).lab"
+    Ann Lee: 0 of 2, missing
+    bo: 0 of 2, missing
+    bo-2: 0 of 2, missing
+    carla: 0 of 2, unreadable
+      From Carla_1234_file.lab
+    dev: 0 of 2, missing
+
+    """
+
+  students = "ann\nAnn Lee\nbo\nbo-2\ncarla\ndev"
+  unused: List<Text> = ["Ann_Lee.lab", "ann-marie.lab", "bo-2-final.lab", "dev_final.lab"]
+  with_two_hosts(students, unused + ["ann (1).lab", "Carla_1234_file.lab"], () => {
+    expect run_command(grade_command) == CommandResult { stdout, stderr: not_graded(unused) }
+  })
+}
