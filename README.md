@@ -159,7 +159,8 @@ Proved, for every master:
   in nothing else.
 - **Unknown sections.** No student's file is made while one is undecided. One is safe only if the
   master has a mark with its tag, its hash and the code for safe. Marking one changes no other's
-  decision. `build` never replaces a master that can be read, and drops a tag, with one where it's safe.
+  decision. If a master can be read and drops a tag, `build` never replaces it with one where that tag
+  is safe.
 - **The audit.** A copy with no findings is, byte for byte, the file that this master makes for some
   faults that it allows together. None of its safe sections has an answer's exact bytes, unless that
   student gets the same text anyway, as in a hint. Finding the other three forms is only tested.
@@ -183,14 +184,14 @@ that it chooses files for the whole key at once, scores each student by their ow
 `--penalty`, and prints that score under their name.
 
 The proofs are about calls that return, so they don't show that a search ends or that nothing crashes.
-No rule rests on a check at run time, apart from the audit and the check of a key, whose job is to
-compare, and the limits on what one hand-in may cost.
+No rule rests on a check at run time, apart from the audit, the check of a key and `build`'s look at the
+old master, whose job is to compare, and the limits on what one hand-in may cost.
 
 Only tested:
 - Reading sources and rosters, `show`, the tag of each kind of record, and reading a fault's points
   from their digits.
 - That a valid master is accepted, and that a damaged one is refused.
-- That `build` refuses no other change of a mark, and warns of each section that's lost.
+- That `build` allows every other change of a mark, and warns of each section that's lost.
 - The order of a student's records, that none is repeated, and that a seed repeats.
 - That each student gets a file under their own name, and that the key's words match those files.
 - That the search near a key or a master finds any students' files that are there, and refuses their
