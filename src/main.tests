@@ -889,3 +889,95 @@ test "grade uses the files whose names go on with a digit, and only for the long
     expect run_command(grade_command) == CommandResult { stdout, stderr: not_graded(unused) }
   })
 }
+
+test "a lab with unknown sections goes through build, mark, export, show, audit and build again"
+    with scenarios {
+  without_icon = """
+    title "Two hosts"
+    task "Make pc1 reach pc2."
+    device pc1 pc
+    device pc2 pc
+    port pc1:eth0
+    port pc2:eth0
+    port pc2:eth1
+    cable pc2:eth0 pc1:eth0
+    setting pc2 firewall off
+    setting pc1:eth0 mtu 1500
+    hint "Start at the bottom."
+    fault wrong-port 2
+      unplug pc1:eth0 pc2:eth0
+      plug pc2:eth1 pc1:eth0
+      hint "Look at the link lights."
+      answer "Move the cable to pc2:eth0."
+    fault blocked 3
+      set pc2 firewall on
+      avoid wrong-port
+    section NOTE drop text "Marking notes"
+
+    """
+
+  shown = """
+    title "Two hosts"
+
+    task "Make pc1 reach pc2."
+
+    device pc1 pc
+    device pc2 pc
+
+    port pc1:eth0
+    port pc2:eth0
+    port pc2:eth1
+
+    cable pc1:eth0 pc2:eth1
+
+    setting pc1:eth0 mtu 1500
+    setting pc2 firewall off
+
+    hint "Start at the bottom."
+    hint "Look at the link lights."
+
+    section ICON undecided hex ff00
+
+    """
+
+  audited = """
+    out/bo.lab: clean
+    master.lab: section FALT is only for the instructor
+    master.lab: section FSET is only for the instructor
+    master.lab: section FUNP is only for the instructor
+    master.lab: section FPLG is only for the instructor
+    master.lab: section FAVD is only for the instructor
+    master.lab: section FHNT is only for the instructor
+    master.lab: section FANS is only for the instructor
+    master.lab: unknown section NOTE isn't one that the master marks safe
+    master.lab: section MARK is only for the instructor
+    master.lab: the pool has a string that no student's record uses: "wrong-port"
+    master.lab: the pool has a string that no student's record uses: "2"
+    master.lab: the pool has a string that no student's record uses: "Look at the link lights."
+    master.lab: the pool has a worked answer: "Move the cable to pc2:eth0."
+    master.lab: the pool has a string that no student's record uses: "blocked"
+    master.lab: the pool has a string that no student's record uses: "3"
+    master.lab: the pool has a string that no student's record uses: "on"
+    lab.txt: can't be checked, because it isn't a lab file
+
+    """
+
+  with_master(() => {
+    write_file("lab.txt", without_icon + "section ICON undecided hex ff00\n")
+    write_file("class", "# Monday\nann\n\nbo\n")
+    expect run_command(rebuild_command) == CommandResult {}
+    expect run_command(export_command(points: 2))
+      == refusal("export is blocked until each unknown section is marked safe or drop: ICON")
+    expect run_command("mark master.lab ICON safe") == CommandResult {}
+    expect run_command(export_command(points: 5))
+      == refusal("no allowed set of faults adds up to exactly 5 points")
+    expect run_command(export_command(points: 2))
+      == CommandResult { stdout: "Wrote 2 student files and the key.\n" }
+    expect run_command("show out/ann.lab") == CommandResult { stdout: shown }
+    expect run_command("audit --master master.lab out/bo.lab master.lab lab.txt")
+      == CommandResult { exit_code: 1, stdout: audited }
+
+    write_file("lab.txt", without_icon)
+    expect run_command(rebuild_command) == CommandResult { stderr: loss_warning("ICON") }
+  })
+}
