@@ -74,7 +74,10 @@ data Refusal { message: Text }
 
 // Whatever the command, a file with answers is saved only where no student's file was found. The
 // only other files that are written are the students' own, and a master that's marked in place.
-claim before io.update_private(path, _) { student_file_near(file: path) returned none }
+claim before io.update_private(path, _) {
+  hazard_for_master(master: path) returned none or hazard_for_key(file: path) returned none
+}
+
 claim never uses io.update except [mark]
 
 claim never uses files except [

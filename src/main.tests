@@ -401,6 +401,8 @@ test "the key and the master can't go beside bo.LAB, or in a class's folder that
   })
 }
 
+type Secret = master | key
+
 // The secret goes in the folder `own`.
 table Place | path: Str {
   own       | "top/own"

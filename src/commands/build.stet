@@ -9,7 +9,7 @@ fn build(source_file: cli.File, options: Build) {
 
   out = options.out.path()
   if io.is_same_file(source_file.path(), out) { refuse("the master can't replace its source") }
-  check_place(:master, out, source_file.path())
+  if hazard_for_master(out, source_file.path()) is some(hazard) { refuse(hazard.message("master")) }
   var lost = List<Tag>()
   io.update_private(out, existing => {
     claim if succeeds and existing is some(bytes) { extras.keeps_drops(bytes, result) }

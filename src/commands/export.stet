@@ -14,7 +14,7 @@ fn export(master_file: cli.File, options: Export) {
   claim before save_key(file, _) {
     file == options.key
       and io.is_within(options.key.path(), options.out.path()) returned false
-      and student_file_near(file: options.key.path()) returned none
+      and hazard_for_key(file: options.key.path()) returned none
   }
 
   master_bytes = io.read(master_file.path())
@@ -25,7 +25,9 @@ fn export(master_file: cli.File, options: Export) {
 
   out = options.out.path()
   if io.is_within(options.key.path(), out) { refuse("the key can't go in the students' folder") }
-  check_place(:key, options.key.path(), master_file.path())
+  if hazard_for_key(options.key.path(), master_file.path()) is some(hazard) {
+    refuse(hazard.message("key"))
+  }
 
   // The folder appears whole or not at all, and only once the key has been saved.
   file_trees.save_tree_with(out, folder_options, folder => {
