@@ -197,38 +197,3 @@ pub fn with_mark(sections: [Section], tag: Str, decision: Decision) -> List<Sect
   extras[at].decision = decision
   sections.filter(section => section.tag != marks_tag) + [marks_section(extras)]
 }
-
-// No tag that the first file drops is safe in the second, whatever their sections hold.
-pub spec fn keeps_drops(before: [u8], after: [u8]) -> Bool {
-  every was in in_file(before) {
-    every now in in_file(after) {
-      if was.section.tag == now.section.tag and was.decision is :drop { now.decision is not :safe }
-    }
-  }
-}
-
-// Returns a file's unknown sections. One that's damaged, or isn't a lab file, has none.
-pub fn in_file(bytes: [u8]) -> List<Extra> {
-  claim every sections: List<Section> {
-    if bytes == container.file_bytes(sections)
-        and container.has_distinct_tags(sections)
-        and from_sections(sections) returns found {
-      result == found
-    }
-  }
-
-  from_sections(container.decode(bytes)) catch _ { [] }
-}
-
-// Returns the tags that were dropped before, and are safe after.
-pub fn undone_drops(before: [Extra], after: [Extra]) -> List<Tag> {
-  safe = Set.of(after.filter(extra => extra.decision is :safe).map(extra => extra.section.tag))
-  before
-    .filter(extra => extra.decision is :drop and safe.has(extra.section.tag))
-    .map(extra => extra.section.tag)
-}
-
-pub fn lost_tags(before: [Extra], after: [Extra]) -> List<Tag> {
-  kept = Set.of(after.map(extra => extra.section.tag))
-  before.map(extra => extra.section.tag).filter(tag => not kept.has(tag))
-}
