@@ -13,36 +13,64 @@ fn grade_class(master_file: cli.File, options: Grading) {
     }
   }
 
+  class = read_class(master_file, options)
+  chosen = choose_hand_ins(class)
+  if options.csv { print(grading.csv_header) }
+  for assignment in class.assignments {
+    file = chosen.get(assignment.student)
+    grade = match file {
+      some(name) => grade_in_isolation(class, name, assignment, options.penalty)
+      none => Grade { status: :missing }
+    }
+
+    print_grade(grade, assignment, file, options.csv)
+  }
+}
+
+// All that's known before any hand-in is opened.
+data Class {
+  master: LabFile,
+  assignments: List<Assignment>,  // in the key's order
+  folder: io.Folder,
+  file_names: List<Text>,
+  limits: tasks.Limits,  // for each hand-in
+}
+
+fn read_class(master_file: cli.File, options: Grading) -> Class {
   master = read_lab(master_file)
   key_bytes = io.read(options.key.path())
   folder = io.Folder.open_to_read(options.folder.path())
-  names = folder.list_names()
+  file_names = folder.list_names()
   assignments = key_file.read(key_bytes).assignments(master) catch e {
     refuse("{options.key}: the key can't be used: {e.message}")
   }
 
-  chosen = hand_ins.choose(assignments.map(assignment => assignment.student), names)
-  for name in hand_ins.unused(names, chosen) { tell("warning: {name} wasn't graded") }
-  if options.csv { print(grading.csv_header) }
   limits = limits_for_hand_in(master)
-  for assignment in assignments {
-    student = assignment.student
-    file = chosen.get(student)
-    grade = if file is some(name) {
-      tasks.isolated(limits, () => {
-        grade_hand_in(folder, name, master, assignment, options.penalty)
-      }) catch tasks.StopReport(stop) {
-        tell("warning: gave up on {name}: {stop}")
-        Grade { status: :unreadable }
-      }
-    } else {
-      Grade { status: :missing }
-    }
+  Class { master, assignments, folder, file_names, limits }
+}
 
-    out_of = assignment.faults.sum(fault => fault.points)
-    print(
-      if options.csv { grade.csv_row(student, out_of) } else { grade.text(student, out_of, file) }
-    )
+// Returns the file of each student who has one, and warns of the lab files that are left over.
+fn choose_hand_ins(class: Class) -> Map<Text, Text> {
+  students = class.assignments.map(assignment => assignment.student)
+  chosen = hand_ins.choose(students, class.file_names)
+  for name in hand_ins.unused(class.file_names, chosen) { tell("warning: {name} wasn't graded") }
+  chosen
+}
+
+fn print_grade(grade: Grade, assignment: Assignment, file: Str?, as_csv: Bool) {
+  student = assignment.student
+  out_of = assignment.faults.sum(fault => fault.points)
+  print(if as_csv { grade.csv_row(student, out_of) } else { grade.text(student, out_of, file) })
+}
+
+fn grade_in_isolation(class: Class, name: Str, assignment: Assignment, penalty: Penalty) -> Grade {
+  proved require handout.can_plant(class.master.lab, assignment.faults)
+
+  tasks.isolated(class.limits, () => {
+    grade_hand_in(class.folder, name, class.master, assignment, penalty)
+  }) catch tasks.StopReport(stop) {
+    tell("warning: gave up on {name}: {stop}")
+    Grade { status: :unreadable }
   }
 }
 
