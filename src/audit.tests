@@ -1,6 +1,5 @@
 import codec
-import crc
-import ./draw { Deck }
+import ./fixtures { built, damaged, draw_from, example }
 import ./source
 
 const master_source = """
@@ -35,7 +34,7 @@ const slow_copy = """
   """
 
 fn audited(bytes: [u8], master_text: Str = master_source) -> List<Finding> {
-  master = lab_file.read(source.build(master_text))
+  master = built(master_text)
   Auditor.new(master).findings(bytes)
 }
 
@@ -51,15 +50,12 @@ fn audited_with_pooled(text: Str) -> List<Finding> {
   audited(container.encode(sections))
 }
 
-const example: Str = embed "../examples/branch-office.txt"
-
 fn example_copy(master: LabFile, points: Size, seed: Str) -> List<u8> {
-  var deck = Deck.new(master.lab.faults.values())
-  handout.student_file(master, deck.draw(points, seed, "ann") else panic("there's no such draw"))
+  handout.student_file(master, draw_from(master.lab, points, seed))
 }
 
 test "every export of the example is clean" (seed: Text) {
-  master = lab_file.read(source.build(example))
+  master = built(example)
   for points in 0..=10 {
     expect Auditor.new(master).findings(example_copy(master, points, seed)) == []
   }
@@ -136,7 +132,7 @@ test "a quoted answer is warned of unless all get it anyway, and found unless th
   )
 
   text = master_source + "\nanswer {answer}\nsection HELP safe text \"It's {answer}\""
-  master = lab_file.read(source.build(text))
+  master = built(text)
   auditor = Auditor.new(master)
   file = handout.copy_with(master, master.lab.faults.values()[..1])
   found: List<Finding> = [:answer_in_section("HELP")]
@@ -147,7 +143,7 @@ test "a quoted answer is warned of unless all get it anyway, and found unless th
 test "a safe section that quotes an accepted repair is warned of and found, but its value alone isn't" {
   (body, is_found) = each(("Also accepted: r duplex full", true), ("The room is full", false))
   lines = master_source.replace("hint crawl", "hint crawl\n  accept r duplex full")
-  master = lab_file.read(source.build(lines + "\nsection HELP safe text \"{body}\""))
+  master = built(lines + "\nsection HELP safe text \"{body}\"")
   auditor = Auditor.new(master)
   found: List<Finding> = if is_found { [:repair_in_section("HELP")] } else { [] }
   expect auditor.warnings() == found
@@ -178,7 +174,7 @@ fn code_units(code: Int) -> List<Int> {
 // just below that fault, and the body is a safe section's.
 fn verdicts(lines: Str, body: [u8]) -> (List<Finding>, List<Finding>) {
   text = "title T\ndevice r router\nfault slow 1\n  set r speed 10\n{lines}"
-  master = lab_file.read(source.build("{text}\nsection HELP safe hex {codec.hex(body)}"))
+  master = built("{text}\nsection HELP safe hex {codec.hex(body)}")
   auditor = Auditor.new(master)
   (auditor.warnings(), auditor.findings(handout.copy_with(master, master.lab.faults.values())))
 }
@@ -215,7 +211,7 @@ test "an order that points at the fault is found" {
 
 // Audits a copy of the example that has no faults, once its lines have been edited.
 fn audited_after(change: fn(edit List<Text>)) -> List<Finding> {
-  master = lab_file.read(source.build(example))
+  master = built(example)
   var lines = listing.of_file(lab_file.read(example_copy(master, 0, ""))).lines().map(l => copy l)
   change(edit lines)
   file = source.build(lines.join("\n"))
@@ -261,7 +257,6 @@ test "a copy that can't be read isn't clean" {
   expect audited("") == [:unreadable(:not_a_lab)]
 }
 
-// The checksum is mended, so that the damage reaches the code behind it.
 test "a damaged file can't crash the audit, or bring it a string from outside the master" (
   is_master: Bool,
   position: u16,
@@ -269,10 +264,8 @@ test "a damaged file can't crash the audit, or bring it a string from outside th
 ) {
   master_bytes = source.build(example + "section ICON safe text picture")
   master = lab_file.read(master_bytes)
-  var file = if is_master { master_bytes } else { example_copy(master, 10, "seed") }
-  file.truncate(file.size - 4)
-  file[Int(position) % file.size] = new_byte
-  file.put_le32(crc.crc32(0, file))
+  original = if is_master { master_bytes } else { example_copy(master, 10, "seed") }
+  file = damaged(original, position, new_byte)
 
   _ = listing.of_file(lab_file.read(file)) catch _ { "" }
   if Auditor.new(master).findings(file).is_empty() {

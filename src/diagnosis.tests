@@ -1,10 +1,7 @@
 import random
-import ./lab_file
-import ./source
+import ./fixtures { built }
 
-fn lab_of(lines: Str) -> Lab {
-  lab_file.read(source.build("title T\ndevice r router\n{lines}")).lab
-}
+fn lab_of(lines: Str) -> Lab { built("title T\ndevice r router\n{lines}").lab }
 
 fn names_found(student: Str, master: Str) -> Text? {
   faults = try faults_in(lab_of(student), lab_of(master))

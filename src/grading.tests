@@ -1,4 +1,4 @@
-import crc
+import ./fixtures { built, damaged }
 import ./source
 
 const working_lines = """
@@ -16,7 +16,7 @@ const working_lines = """
 const fault_source = "fault \"too slow\" 1200\n  set r speed 10\n"
 
 fn graded_bytes(hand_in: [u8]) -> Grade {
-  master = lab_file.read(source.build(working_lines + fault_source)).lab
+  master = built(working_lines + fault_source).lab
   grade(master.network, master.faults.values(), hand_in, 1)
 }
 
@@ -80,11 +80,7 @@ test "a name is quoted in a row only if it has a comma or a double quote" {
   expect Grade { status: :has_answers }.csv_row(name, 1200) == "{cell},0,1200,has answers\n"
 }
 
-// The checksum is mended, so that the damage reaches the code behind it.
 test "a damaged file can't crash the grading" (position: u16, new_byte: u8) {
-  var file = source.build(working_lines)
-  file.truncate(file.size - 4)
-  file[Int(position) % file.size] = new_byte
-  file.put_le32(crc.crc32(0, file))
+  file = damaged(source.build(working_lines), position, new_byte)
   expect 0 <= graded_bytes(file).points <= 1200
 }

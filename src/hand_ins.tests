@@ -117,7 +117,7 @@ type Pieces = List<Piece> where it.size <= 3
 
 fn spelled(pieces: [Piece]) -> Text { "a" + pieces.map(piece => piece.text).join("") }
 
-// The rule in the ticket's words, for ASCII.
+// The rules in README.md under "Renamed files", for ASCII.
 fn fits(file: Str, student: Str) -> Bool {
   lowered = file.lower_ascii()
   rest = lowered.strip_prefix(student.lower_ascii()) else return false

@@ -1,4 +1,4 @@
-import ./draw { Deck }
+import ./fixtures { built, draw_from }
 import ./source
 
 const network_lines = """
@@ -31,9 +31,8 @@ const master_lines = """
   """
 
 fn file_for(extra_lines: Str, points: Size) -> List<u8> {
-  master = lab_file.read(source.build(network_lines + master_lines + extra_lines))
-  var deck = Deck.new(master.lab.faults.values())
-  student_file(master, deck.draw(points, "seed", "ann") else panic("there's no such draw"))
+  master = built(network_lines + master_lines + extra_lines)
+  student_file(master, draw_from(master.lab, points, "seed"))
 }
 
 table by_hand(points: Int) -> Str {

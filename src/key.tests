@@ -1,6 +1,4 @@
-import ./draw { Deck }
-import ./lab_file
-import ./source
+import ./fixtures { built, draw_from }
 
 const master = """
   title T
@@ -32,9 +30,8 @@ const empty_digest = "e3b0c44298fc1c149afbf4c8996fb92427ae41e4649b934ca495991b78
 const abc_digest = "ba7816bf8f01cfea414140de5dae2223b00361a396177a9cb410ff61f20015ad"
 
 test "the key gives each change, what's right, and the answers to what was drawn" {
-  lab = lab_file.read(source.build(master)).lab
-  var deck = Deck.new(lab.faults.values())
-  draw = deck.draw(3, "week 1", "ann") else panic("there's no such draw")
+  lab = built(master).lab
+  draw = draw_from(lab, 3, "week 1")
 
   expect heading(lab, "", "week 1", 3) + entry(lab, "ann.lab", "abc", draw) == """
     Key to "T". Keep it from students.
@@ -60,7 +57,7 @@ test "the key gives each change, what's right, and the answers to what was drawn
 
 test "a value that's the word unset isn't taken for a missing setting" {
   text = "title T\ndevice r router\nsetting r acl unset\nsetting r mtu 1500"
-  working = lab_file.read(source.build(text)).lab.network
+  working = built(text).lab.network
   expect describe(:unset(Slot { owner: "r", key: "acl" }), working)
     == `Setting r acl is unset, and should be "unset"`
   expect describe(:set(Slot { owner: "r", key: "mtu" }, "unset"), working)

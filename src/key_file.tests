@@ -1,3 +1,4 @@
+import ./fixtures { built, draw_from }
 import ./listing { word }
 
 // Everyone gets both faults.
@@ -20,11 +21,10 @@ const master_source = """
   """
 
 fn key_for(lines: Str, students: [Text], seed: Str = "spring", points: Size = 1201) -> Text {
-  master = lab_file.read(source.build(lines))
-  var deck = Deck.new(master.lab.faults.values())
+  master = built(lines)
   var text = key.heading(master.lab, "", seed, points)
   for student in students {
-    draw = deck.draw(points, seed, student) else panic("there's no such draw")
+    draw = draw_from(master.lab, points, seed, student)
     text.add(key.entry(master.lab, "{student}.lab", handout.student_file(master, draw), draw))
   }
 
@@ -85,7 +85,7 @@ test "a key's names have to be ones that a roster could give" {
 }
 
 fn assigned(key_text: Str, lines: Str) -> List<Assignment> {
-  master = lab_file.read(source.build(lines)) catch _ { panic("the master is invalid") }
+  master = built(lines) catch _ { panic("the master is invalid") }
   read(key_text).assignments(master)
 }
 

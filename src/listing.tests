@@ -1,9 +1,6 @@
-import ./lab_file
-import ./source
+import ./fixtures { built, example }
 
-const example: Str = embed "../examples/branch-office.txt"
-
-fn listed(text: Str) -> Text { of_file(lab_file.read(source.build(text))) }
+fn listed(text: Str) -> Text { of_file(built(text)) }
 
 test "a fault's lines are listed below it, and unknown sections last" {
   text = """
@@ -29,12 +26,10 @@ test "a fault's lines are listed below it, and unknown sections last" {
   expect listed(text) == text
 }
 
-test "the listing builds the same lab" {
-  expect lab_file.read(source.build(listed(example))) == lab_file.read(source.build(example))
-}
+test "the listing builds the same lab" { expect built(listed(example)) == built(example) }
 
 test "any text reads back, and none can control a terminal" (text: Text) {
-  expect lab_file.read(source.build("title {word(text)}")).lab.title == text
+  expect built("title {word(text)}").lab.title == text
   expect not word(text).char_list().any(char => char.is_unsafe_to_print())
 }
 

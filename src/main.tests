@@ -5,8 +5,7 @@ import server/scenarios {
   CommandResult, check_all_or_nothing, check_concurrent, read_file, read_file_bytes, run_command,
   write_file,
 }
-
-const example: Str = embed "../examples/branch-office.txt"
+import ./fixtures { example }
 
 // Runs a test's commands on a machine that has the example's source, its master and a roster.
 fn with_master(scene: fn()) {

@@ -2,8 +2,8 @@
 // student's file as a source, and shares none of the code that draws, plants or audits.
 import ./audit { Auditor }
 import ./draw { Deck }
+import ./fixtures { built }
 import ./handout
-import ./lab_file
 import ./source
 
 const devices = "title T\ndevice r router\nport r:a\nport r:b\nport r:c\nport r:d\n"
@@ -84,7 +84,7 @@ test "a student gets the model's file, and is refused only if the model has none
   sketches: [Sketch; 4],
   seed: Text,
 ) {
-  master = lab_file.read(source.build(master_source(sketches)))
+  master = built(master_source(sketches))
   allowed = every_sequence(4).filter(picks => is_allowed(sketches, picks))
   var deck = Deck.new(master.lab.faults.values())
   for points in 0..=13 {
@@ -102,7 +102,7 @@ test "a student gets the model's file, and is refused only if the model has none
 }
 
 test "a copy is clean exactly when the model could give it to a student" (sketches: [Sketch; 4]) {
-  master = lab_file.read(source.build(master_source(sketches)))
+  master = built(master_source(sketches))
   auditor = Auditor.new(master)
   sequences = every_sequence(4)
   possible = sequences

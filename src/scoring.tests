@@ -1,13 +1,10 @@
+import ./fixtures { built }
 import ./lab { Lab }
-import ./lab_file
-import ./source
 
 const equipment = "title T\ndevice r router\nport r:a\nport r:b\nport r:c\n"
 
 // The lines are separated by semicolons.
-fn lab_of(lines: Str) -> Lab {
-  lab_file.read(source.build(equipment + lines.replace(";", "\n"))).lab
-}
+fn lab_of(lines: Str) -> Lab { built(equipment + lines.replace(";", "\n")).lab }
 
 // Scores a student who was given all of the master's faults.
 fn scored(master_lines: Str, lines: Str, penalty: Penalty = 1) -> Score {
@@ -43,8 +40,8 @@ test "each piece of damage costs the penalty, however large, down to 0" {
     == points
 }
 
-// The rest is a plain model of the ticket's rules, which shares no code with the scoring. A network
-// is a map from each thing that's there, such as "setting r x", to its value.
+// The rest is a plain model of the rules in README.md under "Grading". It shares no code with the
+// scoring. A network is a map from each thing that's there, such as "setting r x", to its value.
 type Picture = Map<Text, Text>
 
 table Wiring | cable: Str {
