@@ -26,13 +26,10 @@ fn refusal(message: Str) -> CommandResult {
 fn contents(path: Str) -> List<u8> { read_file_bytes(path) else panic("there's no such file") }
 
 // Adds a section to the master, or changes one, as another program would.
-fn put_section(tag: container.Tag, body: Str) {
+fn put_section(tag: container.Tag, body: [u8]) {
   sections = container.decode(contents("master.lab"))
   others = sections.filter(section => section.tag != tag)
-  write_file(
-    "master.lab",
-    container.encode(others + [container.Section { tag, body: copy body.bytes }]),
-  )
+  write_file("master.lab", container.encode(others + [container.Section { tag, body }]))
 }
 
 fn export_command(

@@ -31,31 +31,28 @@ test "audit reports on every copy, and its exit code is the worst of them" with 
   })
 }
 
-test "a safe section that quotes an answer is exported with a warning, and fails the audit"
+test "a safe section that quotes an answer in any form gets a warning, and fails the audit"
     with scenarios {
-  finding = "section HELP is marked safe, but quotes a worked answer\n"
-  with_master(() => {
-    put_section("HELP", "Psst. pc2 has no name server. Set it to 10.0.2.10.")
-    expect run_command("mark master.lab HELP safe") == CommandResult {}
-    exported = run_command(export_command())
-    expect exported.exit_code == 0 and exported.stderr == "labmaker: warning: {finding}"
-    expect run_command("audit out/bo.lab --master master.lab")
-      == CommandResult { exit_code: 1, stdout: "out/bo.lab: {finding}" }
-  })
-}
-
-test "a safe section can't hide an answer in UTF-16 or in JSON" with scenarios {
-  finding = "section NOTE is marked safe, but quotes a worked answer\n"
   answer = `Run "no mtu" on r.`
   body = each(
+    copy "Psst. pc2 has no name server. Set it to 10.0.2.10.".bytes,  // one of the example's own
     answer.bytes.flat_map(byte => [byte, 0]),
     answer.bytes.flat_map(byte => [0, byte]),
     copy `{"note": "Run \"no mtu\" on r."}`.bytes,
   )
 
+  lines = example + "answer {listing.quoted(answer)}\n"
+  is_in_source = each(false, true)
+  finding = "section HELP is marked safe, but quotes a worked answer\n"
   with_master(() => {
-    lines = "answer {listing.quoted(answer)}\nsection NOTE safe hex {codec.hex(body)}"
-    write_file("master.lab", source.build(example + lines))
+    if is_in_source {
+      write_file("master.lab", source.build(lines + "section HELP safe hex {codec.hex(body)}"))
+    } else {
+      write_file("master.lab", source.build(lines))
+      put_section("HELP", body)
+      expect run_command("mark master.lab HELP safe") == CommandResult {}
+    }
+
     exported = run_command(export_command())
     expect exported.exit_code == 0 and exported.stderr == "labmaker: warning: {finding}"
     expect run_command("audit out/bo.lab --master master.lab")

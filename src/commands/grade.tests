@@ -237,12 +237,65 @@ test "grade takes the exact name or else the last in byte order, whatever the fi
   })
 }
 
-test "a student isn't given the file of a classmate whose name begins with theirs" with scenarios {
-  file = each("ann-marie.lab", "Ann-Marie (1).lab")
-  with_two_hosts("ann\nann-marie", [], () => {
-    write_file("in/{file}", source.build(two_hosts))
-    expect run_command("{grade_command} --csv") == CommandResult {
-      stdout: "student,score,out_of,status\nann,0,2,missing\nann-marie,2,2,graded\n",
+// The files that a class hands in, and what `grade` prints for them.
+data Uploads {
+  students: Text,
+  repaired: List<Text> = [],
+  not_labs: List<Text> = [],
+  options: Text = "",
+  lines: List<Text>,
+  unused: List<Text> = [],
+}
+
+test "a file is graded only for the longest name that fits, and never if a word follows that"
+    with scenarios {
+  header = "student,score,out_of,status"
+  strays: List<Text> = ["Ann_Lee.lab", "ann-marie.lab", "bo-2-final.lab", "dev_final.lab"]
+  longer_names = ["ann-marie.lab", "Ann-Marie (1).lab"].map(file => Uploads {
+    students: "ann\nann-marie",
+    repaired: [file],
+    options: " --csv",
+    lines: [header, "ann,0,2,missing", "ann-marie,2,2,graded"],
+  })
+
+  classmates_word = Uploads {
+    students: "Ann\nAnn Lee",
+    repaired: ["Ann_Lee.lab"],
+    options: " --csv",
+    lines: [header, "Ann,0,2,missing", "Ann Lee,0,2,missing"],
+    unused: ["Ann_Lee.lab"],
+  }
+
+  late_student = Uploads {
+    students: "ann",
+    repaired: ["ann (1).lab"],
+    not_labs: ["ann-marie.lab"],
+    lines: ["ann: 2 of 2", `  From "ann (1).lab"`, "  Repaired no-dns, 2 points"],
+    unused: ["ann-marie.lab"],
+  }
+
+  words_and_digits = Uploads {
+    students: "ann\nAnn Lee\nbo\nbo-2\ncarla\ndev",
+    not_labs: strays + ["ann (1).lab", "Carla_1234_file.lab"],
+    lines: [
+      "ann: 0 of 2, unreadable",
+      `  From "ann (1).lab"`,
+      "Ann Lee: 0 of 2, missing",
+      "bo: 0 of 2, missing",
+      "bo-2: 0 of 2, missing",
+      "carla: 0 of 2, unreadable",
+      "  From Carla_1234_file.lab",
+      "dev: 0 of 2, missing",
+    ],
+    unused: strays,
+  }
+
+  uploads = each(longer_names + [classmates_word, late_student, words_and_digits])
+  with_two_hosts(uploads.students, uploads.not_labs, () => {
+    for name in uploads.repaired { write_file("in/{name}", source.build(two_hosts)) }
+    expect run_command(grade_command + uploads.options) == CommandResult {
+      stdout: uploads.lines.join("\n") + "\n",
+      stderr: not_graded(uploads.unused),
     }
   })
 }
@@ -272,47 +325,5 @@ test "a file's name can't forge a line of the grades, or control the terminal" w
       stdout: "ann: 0 of 2, unreadable\n  From \"ann_1\\nbo: 2 of 2\\u001b.lab\"\n",
       stderr: not_graded(["ann \u{fffd}.lab"]),
     }
-  })
-}
-
-test "a student isn't given a file whose name goes on with a word, which may be a classmate's"
-    with scenarios {
-  with_two_hosts("Ann\nAnn Lee", [], () => {
-    write_file("in/Ann_Lee.lab", source.build(two_hosts))
-    expect run_command("{grade_command} --csv") == CommandResult {
-      stdout: "student,score,out_of,status\nAnn,0,2,missing\nAnn Lee,0,2,missing\n",
-      stderr: not_graded(["Ann_Lee.lab"]),
-    }
-  })
-}
-
-test "a late student's file doesn't take the place of a student's own" with scenarios {
-  with_two_hosts("ann", ["ann-marie.lab"], () => {
-    write_file("in/ann (1).lab", source.build(two_hosts))
-    expect run_command(grade_command) == CommandResult {
-      stdout: "ann: 2 of 2\n  From \"ann (1).lab\"\n  Repaired no-dns, 2 points\n",
-      stderr: not_graded(["ann-marie.lab"]),
-    }
-  })
-}
-
-test "grade uses the files whose names go on with a digit, and only for the longest name"
-    with scenarios {
-  stdout = """
-    ann: 0 of 2, unreadable
-      From "ann (1).lab"
-    Ann Lee: 0 of 2, missing
-    bo: 0 of 2, missing
-    bo-2: 0 of 2, missing
-    carla: 0 of 2, unreadable
-      From Carla_1234_file.lab
-    dev: 0 of 2, missing
-
-    """
-
-  students = "ann\nAnn Lee\nbo\nbo-2\ncarla\ndev"
-  unused: List<Text> = ["Ann_Lee.lab", "ann-marie.lab", "bo-2-final.lab", "dev_final.lab"]
-  with_two_hosts(students, unused + ["ann (1).lab", "Carla_1234_file.lab"], () => {
-    expect run_command(grade_command) == CommandResult { stdout, stderr: not_graded(unused) }
   })
 }
