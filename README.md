@@ -207,7 +207,7 @@ Only tested:
 
 src/model.tests compares exports and audits with a plain model, src/scoring.tests does the same for
 scores and src/hand_ins.tests for the choice of files, and test/large_class.py reads a large export
-with a reader of its own. test/graded_hints.py times audits of faults that share their hints.
+with a reader of its own. test/audit_shared_hints.py times audits of faults that share their hints.
 `stet prove --list-claims` prints the claims.
 
 ## Speed

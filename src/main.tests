@@ -1,9 +1,6 @@
 // These tests, and those in commands/, run the real main on a simulated machine. This file has the
 // helpers that they share.
-import server/scenarios {
-  CommandResult, check_all_or_nothing, check_concurrent, read_file, read_file_bytes, run_command,
-  write_file,
-}
+import server/scenarios { CommandResult, read_file_bytes, run_command, write_file }
 import ./fixtures { example }
 
 // Runs a test's commands on a machine that has the example's source, its master and a roster.

@@ -1,14 +1,9 @@
 #!/usr/bin/env python3
 """Checks with the built program, $PROGRAM, that no hand-in stops the rest from being graded."""
 import os
-import subprocess
 import zlib
 
-
-def run(command):
-    done = subprocess.run([os.environ["PROGRAM"], *command.split()], capture_output=True, text=True)
-    assert done.returncode == 0, (command, done.returncode, done.stderr)
-    return done
+from helpers import run, write, write_lines
 
 
 def number(value):
@@ -23,14 +18,9 @@ def lab_file(strings, **rows):
     return data + zlib.crc32(data).to_bytes(4, "little")
 
 
-def write(path, data):
-    with open(path, "wb") as file:
-        file.write(data)
-
-
 HOSTILE = ["pipe", "endless", "huge", "unpacks", "slow"]
 write("source", b"title T\ndevice r router\nfault f 3\n  set r mtu 9\n")
-write("roster", "\n".join(HOSTILE + ["honest"]).encode())
+write_lines("roster", HOSTILE + ["honest"])
 run("build source --out master")
 run("export master --roster roster --seed 1 --points 3 --out class --key key")
 

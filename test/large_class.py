@@ -9,17 +9,12 @@ import itertools
 import os
 import random
 import re
-import subprocess
 import zlib
+
+from helpers import run, write_lines
 
 ROUTERS, FAULTS, STUDENTS, POINTS = 1000, 600, 300, 40
 FIELD_COUNTS = {"TITL": 1, "DEVS": 2, "PORT": 1, "CABL": 2, "SETS": 3, "HINT": 1}
-
-
-def run(*arguments, exit_code=0):
-    done = subprocess.run([os.environ["PROGRAM"], *arguments], capture_output=True, text=True)
-    assert done.returncode == exit_code, (arguments, done.returncode, done.stderr)
-    return done.stdout
 
 
 class Reader:
@@ -78,13 +73,10 @@ for n in range(FAULTS):
     lines += ["  unplug %s %s" % cables[n] if n % 2 else f"  set r{n} address wrong-{n}"]
     lines += [f"  avoid SECRET-fault-{b}" for a, b in sorted(forbidden) if a == n]
 
-with open("source", "w") as source, open("roster", "w") as roster:
-    source.write("\n".join(lines))
-    roster.write("\n".join(f"student {n}" for n in range(STUDENTS)))
-
-run("build", "source", "--out", "master")
-run("export", "master", "--roster", "roster", "--seed", "1", "--points", str(POINTS),
-    "--out", "class", "--key", "key")
+write_lines("source", lines)
+write_lines("roster", (f"student {n}" for n in range(STUDENTS)))
+run("build source --out master")
+run(f"export master --roster roster --seed 1 --points {POINTS} --out class --key key")
 
 with open("key") as key:
     entries = {entry.split("\n")[0]: entry for entry in key.read().split("\n\n")[1:]}
@@ -109,12 +101,12 @@ for name, entry in entries.items():
 assert len(set(faults_of.values())) == STUDENTS
 
 copies = [f"class/{name}" for name in entries]
-assert run("audit", "--master", "master", *copies).count(": clean\n") == STUDENTS
-assert "SECRET-answer-0" in run("audit", "--master", "master", "master", exit_code=1)
+assert run("audit --master master", *copies).stdout.count(": clean\n") == STUDENTS
+assert "SECRET-answer-0" in run("audit --master master master", exit_code=1).stdout
 
 
 def scores(folder):
-    rows = run("grade", "master", "--key", "key", "--in", folder, "--csv").splitlines()[1:]
+    rows = run(f"grade master --key key --in {folder} --csv").stdout.splitlines()[1:]
     return [tuple(row.split(",")) for row in rows]
 
 
@@ -123,10 +115,9 @@ assert scores("class") == [(name[:-4], "0", str(POINTS), "graded") for name in e
 # Everyone hands in the working network less its first 30 cables. Each of those is an unrepaired
 # fault for a student who was given that fault, and damage for any other.
 lost = {"cable %s %s" % cable for cable in cables[:30]}
-with open("repaired", "w") as source:
-    source.write("\n".join(line for line in lines
-                           if not line.startswith(("answer", "fault", " ")) and line not in lost))
-run("build", "repaired", "--out", "repaired.lab")
+write_lines("repaired", (line for line in lines
+                         if not line.startswith(("answer", "fault", " ")) and line not in lost))
+run("build repaired --out repaired.lab")
 os.mkdir("in")
 expected = []
 for name, planted in faults_of.items():

@@ -3,25 +3,12 @@
 
 Each setting of each PC breaks in the same way at all three levels, and the PCs share their hints.
 """
-import os
-import subprocess
+from helpers import run, write_lines
 
 KEYS = ["address", "dns", "gateway"]
 CHECK, COMPARE = 'hint "Check the %s."', 'hint "Compare with a working PC."'
 NO_SUCH_DRAW = "no allowed set of the master's faults gives this network and these hints"
 STUDENTS = [f"student{n}" for n in range(1, 31)]
-
-
-def run(*arguments, exit_code=0, seconds=None):
-    done = subprocess.run([os.environ["PROGRAM"], *arguments], capture_output=True, text=True,
-                          timeout=seconds)
-    assert done.returncode == exit_code, (arguments, done.returncode, done.stderr)
-    return done.stdout.splitlines()
-
-
-def write(path, lines):
-    with open(path, "w") as file:
-        file.write("\n".join(lines))
 
 
 def source(pcs):
@@ -53,27 +40,26 @@ def edits(hints):
 
 def audit(master, verdicts):
     exit_code = 0 if set(verdicts.values()) == {"clean"} else 1
-    printed = run("audit", "--master", master, *verdicts, exit_code=exit_code, seconds=5)
-    assert printed == [f"{copy}: {verdict}" for copy, verdict in verdicts.items()], printed
+    printed = run(f"audit --master {master}", *verdicts, exit_code=exit_code, seconds=5).stdout
+    assert printed.splitlines() == [f"{copy}: {verdict}" for copy, verdict in verdicts.items()], printed
 
 
-write("roster", STUDENTS)
+write_lines("roster", STUDENTS)
 for pcs, points in [(8, 50), (10, 60)]:
     master, folder = f"master{pcs}", f"class{pcs}"
-    write("source", source(pcs))
-    run("build", "source", "--out", master)
-    run("export", master, "--roster", "roster", "--seed", "spring", "--points", str(points),
-        "--out", folder, "--key", f"key{pcs}")
+    write_lines("source", source(pcs))
+    run(f"build source --out {master}")
+    run(f"export {master} --roster roster --seed spring --points {points} --out {folder} --key key{pcs}")
     audit(master, {f"{folder}/{student}.lab": "clean" for student in STUDENTS})
 
     for student in ["student10", "student28"]:
-        lines = run("show", f"{folder}/{student}.lab")
+        lines = run(f"show {folder}/{student}.lab").stdout.splitlines()
         network = [line for line in lines if not line.startswith("hint")]
         verdicts = {}
         for number, hints in enumerate(edits([line for line in lines if line.startswith("hint")])):
             copy = f"edited-{pcs}-{student}-{number}"
-            write("source", network + hints)
-            run("build", "source", "--out", copy)
+            write_lines("source", network + hints)
+            run(f"build source --out {copy}")
             verdicts[copy] = "clean" if is_possible(network, hints) else NO_SUCH_DRAW
         assert len(set(verdicts.values())) == 2
         audit(master, verdicts)
