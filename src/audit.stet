@@ -9,14 +9,14 @@ import ./lab_file { LabFile }
 import ./listing { quoted }
 import ./network { Network }
 import ./pool { Pooled }
+import ./quoting { Leak, Quote }
 import ./records { Record }
 
 pub type Finding =
   | unreadable(container.Unreadable)
   | instructor_section(Tag)
   | uncleared_section(Tag)
-  | answer_in_section(Tag)
-  | repair_in_section(Tag)
+  | leak(Leak)
   | answer_text(Text)
   | unused_text(Text)
   | private_text(Text)
@@ -31,8 +31,7 @@ pub fn Finding.message(self) -> Text {
     :unreadable(reason) => "can't be checked, because {reason.message()}"
     :instructor_section(tag) => "section {tag} is only for the instructor"
     :uncleared_section(tag) => "unknown section {tag} isn't one that the master marks safe"
-    :answer_in_section(tag) => "section {tag} is marked safe, but quotes a worked answer"
-    :repair_in_section(tag) => "section {tag} is marked safe, but quotes an accepted repair"
+    :leak(leak) => leak.message()
     :answer_text(text) => "the pool has a worked answer: {quoted(text)}"
     :unused_text(text) => "the pool has a string that no student's record uses: {quoted(text)}"
     :private_text(text) => "the pool has a string that the master gives no student: {quoted(text)}"
@@ -46,48 +45,30 @@ pub fn Finding.message(self) -> Text {
   }
 }
 
-// A section that's marked safe has the text of this answer, in one of its forms.
-data Quote { tag: Tag, answer: Text }
-
 // What a master allows, worked out once for any number of copies.
 pub type Auditor {
   pub readonly master: read LabFile,
   public_texts: Set<Text>,  // those that some student could get
   secret_answers: Set<Text>,
   quotes: List<Quote>,
-  quoting_repairs: List<Tag>,  // the safe sections that quote an accepted repair
 }
-  claim has_every_quote(@quotes, @master)
-
-spec fn has_every_quote(quotes: [Quote], master: LabFile) -> Bool {
-  every extra in master.extras {
-    every answer in master.lab.answers {
-      if extra.decision is :safe
-          and answer.text.size > 0
-          and extra.section.body.contains(answer.text) {
-        quotes.has(Quote { tag: extra.section.tag, answer: answer.text })
-      }
-    }
-  }
-}
+  claim quoting.has_every_answer(@quotes, @master)
 
 // It's a student's file for some faults that the master allows together, and no section in it
 // quotes an answer that this student doesn't get anyway.
 spec fn is_clean(bytes: [u8], master: LabFile) -> Bool {
   (any planted: List<Fault> {
-    handout.can_plant(master.lab, planted) and handout.is_copy(bytes, master, planted)
+    handout.can_plant(master.lab, planted)
+      and handout.is_copy(bytes, master, planted)
+      // So nothing can hide in the order of its records, or in a repeat of one.
+      and bytes == handout.copy_with(master, planted)
   })
     and every extra in master.extras {
       if extra.decision is :safe {
-        keeps_secrets(extra.section, master, pool.from_sections(container.decode(bytes)).strings)
+        given = pool.from_sections(container.decode(bytes)).strings
+        quoting.keeps_secrets(extra.section, master, given)
       }
     }
-}
-
-spec fn keeps_secrets(section: Section, master: LabFile, given: [Text]) -> Bool {
-  every answer in master.lab.answers {
-    if answer.text.size > 0 and section.body.contains(answer.text) { given.has(answer.text) }
-  }
 }
 
 pub fn Auditor.new(master: LabFile) -> Auditor {
@@ -96,47 +77,7 @@ pub fn Auditor.new(master: LabFile) -> Auditor {
   public_texts = texts_students_see(master.records)
   answers = master.lab.answers.map(answer => answer.text).filter(text => not text.is_empty())
   secret_answers = Set.of(answers.filter(text => not public_texts.has(text)))
-  safe = handout.marked_safe(master.extras)
-  quotes = quotes_in(safe, answers)
-  quoting_repairs = quotes_in(safe, accepted_repairs(master.records)).map(quote => quote.tag)
-  Auditor { master, public_texts, secret_answers, quotes, quoting_repairs }
-}
-
-// Returns each as OWNER KEY VALUE, since a value alone could be in a section for any reason.
-fn accepted_repairs(sources: [Record]) -> List<Text> {
-  sources
-    .filter(record => record.kind is :fault_accept)
-    .map(record => record.fields[1..].map(listing.word).join(" "))
-}
-
-fn quotes_in(sections: [Section], answers: [Text]) -> List<Quote> {
-  claim every section in sections {
-    every answer in answers {
-      if section.body.contains(answer) { result.has(Quote { tag: section.tag, answer }) }
-    }
-  }
-
-  var quotes = List<Quote>()
-  for section in sections {
-    for answer in answers {
-      if has_form_of(section.body, answer) { quotes.push(Quote { tag: section.tag, answer }) }
-    }
-  }
-
-  quotes
-}
-
-// Looks for the exact text, for UTF-16 in each byte order, and for the escapes that `show` writes.
-fn has_form_of(body: [u8], text: Str) -> Bool {
-  claim if body.contains(text) { result }
-
-  units = text.to_utf16()
-  shown = quoted(text)
-  escaped = shown.bytes[1..shown.size - 1]
-  body.contains(text)
-    or body.contains(units.flat_map(unit => copy unit.le_bytes()[..]))
-    or body.contains(units.flat_map(unit => copy unit.be_bytes()[..]))
-    or (escaped != text.bytes and body.contains(escaped))
+  Auditor { master, public_texts, secret_answers, quotes: quoting.quotes_in(master) }
 }
 
 fn texts_students_see(sources: [Record]) -> Set<Text> {
@@ -166,23 +107,11 @@ fn as_student_sees(record: Record) -> Record? {
 pub fn Auditor.findings(self, bytes: [u8]) -> List<Finding> {
   claim if result.is_empty() { is_clean(bytes, @master) }
 
-  // Nor can anything hide in the order of its records, or in a repeat of one.
-  claim if result.is_empty() {
-    any planted: List<Fault> {
-      handout.can_plant(@master.lab, planted) and bytes == handout.copy_with(@master, planted)
-    }
-  }
-
   @inspect(bytes) catch reason { [:unreadable(reason)] }
 }
 
 fn Auditor.inspect(self, bytes: [u8]) -> List<Finding> {
   claim if succeeds and result.is_empty() { is_clean(bytes, @master) }
-  claim if succeeds and result.is_empty() {
-    any planted: List<Fault> {
-      handout.can_plant(@master.lab, planted) and bytes == handout.copy_with(@master, planted)
-    }
-  }
 
   sections = container.decode(bytes)
   pooled = pool.from_sections(sections)
@@ -205,7 +134,9 @@ fn Auditor.inspect(self, bytes: [u8]) -> List<Finding> {
   }
 
   prove every extra in @master.extras {
-    if extra.decision is :safe { keeps_secrets(extra.section, @master, pooled.strings) }
+    if extra.decision is :safe {
+      quoting.keeps_secrets(extra.section, @master, pooled.strings)
+    }
   } by {
     prove sections.has(extra.section)
   }
@@ -217,35 +148,14 @@ fn Auditor.inspect(self, bytes: [u8]) -> List<Finding> {
 
 fn Auditor.check_section(self, section: Section, pooled: Pooled) -> Finding? {
   claim if result is none and not extras.is_known(section.tag) {
-    keeps_secrets(section, @master, pooled.strings)
+    quoting.keeps_secrets(section, @master, pooled.strings)
   }
 
   tag = section.tag
   if extras.is_instructors(tag) { return :instructor_section(tag) }
   if extras.is_known(tag) { return none }
   if not @master.extras.has(Extra { section, decision: :safe }) { return :uncleared_section(tag) }
-  @check_quotes(tag, pooled.strings)
-}
-
-fn Auditor.check_quotes(self, tag: Tag, given: [Text]) -> Finding? {
-  if @gives_away_answer(tag, given) { return :answer_in_section(tag) }
-  if @quoting_repairs.has(tag) { :repair_in_section(tag) } else { none }
-}
-
-// Returns true if the safe section quotes an answer that isn't among the texts given anyway.
-fn Auditor.gives_away_answer(self, tag: Tag, given: [Text]) -> Bool {
-  @quotes.any(quote => quote.tag == tag and not given.has(quote.answer))
-}
-
-// Returns what an audit may find in an export's own copies. A fault could remove any setting, so
-// none counts as given.
-pub fn Auditor.warnings(self) -> List<Finding> {
-  given_to_all = @master.records
-    .filter(record => record.kind is :title | :task | :device | :port | :hint)
-    .flat_map(record => record.fields)
-
-  handout.marked_safe(@master.extras)
-    .filter_map(section => @check_quotes(section.tag, given_to_all))
+  quoting.leak_in(@quotes, tag, pooled.strings).map(leak => Finding.leak(leak))
 }
 
 fn Auditor.check_strings(self, pooled: Pooled) -> List<Finding> {

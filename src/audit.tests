@@ -33,6 +33,14 @@ const slow_copy = """
 
   """
 
+const quoted_answer = Finding.leak(Leak { tag: "HELP", kind: :answer })
+const quoted_repair = Finding.leak(Leak { tag: "HELP", kind: :repair })
+
+// Returns export's warnings, as the findings that they foretell.
+fn warnings(master: LabFile) -> List<Finding> {
+  quoting.possible_leaks(master).map(leak => Finding.leak(leak))
+}
+
 fn audited(bytes: [u8], master_text: Str = master_source) -> List<Finding> {
   master = built(master_text)
   Auditor.new(master).findings(bytes)
@@ -109,7 +117,7 @@ test "an unknown section has to be one that's marked safe, and to quote no answe
 
   help = file_with(slow_copy, Section { tag: "HELP", body: "The SECRET is out".bytes })
   expect audited(help, master_source + "\nsection HELP safe text \"The SECRET is out\"")
-    == [:answer_in_section("HELP")]
+    == [quoted_answer]
   expect audited(source.build(slow_copy)) == [:missing_section("ICON")]
 }
 
@@ -118,7 +126,7 @@ test "a safe section can't quote an answer just because some other student gets 
   master = master_source + "\nanswer {answer}\nsection HELP safe text \"It's {answer}\""
   help = Section { tag: "HELP", body: copy "It's {answer}".bytes }
   file = container.encode(container.decode(source.build(slow_copy)) + [icon, help])
-  expect audited(file, master) == [:answer_in_section("HELP")]
+  expect audited(file, master) == [quoted_answer]
 }
 
 test "a quoted answer is warned of unless all get it anyway, and found unless this student does" {
@@ -135,8 +143,8 @@ test "a quoted answer is warned of unless all get it anyway, and found unless th
   master = built(text)
   auditor = Auditor.new(master)
   file = handout.copy_with(master, master.lab.faults.values()[..1])
-  found: List<Finding> = [:answer_in_section("HELP")]
-  expect auditor.warnings() == if has_warning { found } else { [] }
+  found: List<Finding> = [quoted_answer]
+  expect warnings(master) == if has_warning { found } else { [] }
   expect auditor.findings(file) == if has_finding { found } else { [] }
 }
 
@@ -145,8 +153,8 @@ test "a safe section that quotes an accepted repair is warned of and found, but 
   lines = master_source.replace("hint crawl", "hint crawl\n  accept r duplex full")
   master = built(lines + "\nsection HELP safe text \"{body}\"")
   auditor = Auditor.new(master)
-  found: List<Finding> = if is_found { [:repair_in_section("HELP")] } else { [] }
-  expect auditor.warnings() == found
+  found: List<Finding> = if is_found { [quoted_repair] } else { [] }
+  expect warnings(master) == found
   expect auditor.findings(handout.copy_with(master, [])) == found
 }
 
@@ -176,7 +184,7 @@ fn verdicts(lines: Str, body: [u8]) -> (List<Finding>, List<Finding>) {
   text = "title T\ndevice r router\nfault slow 1\n  set r speed 10\n{lines}"
   master = built("{text}\nsection HELP safe hex {codec.hex(body)}")
   auditor = Auditor.new(master)
-  (auditor.warnings(), auditor.findings(handout.copy_with(master, master.lab.faults.values())))
+  (warnings(master), auditor.findings(handout.copy_with(master, master.lab.faults.values())))
 }
 
 test "any answer or repair is treated alike in each form, wherever it is in a section" (
@@ -186,8 +194,8 @@ test "any answer or repair is treated alike in each form, wherever it is in a se
 ) {
   text = drawn + each("!?", " \"é\\\n\u{9b}\u{1f4a1}")
   word = listing.word(text)
-  answer: List<Finding> = [:answer_in_section("HELP")]
-  repair: List<Finding> = [:repair_in_section("HELP")]
+  answer: List<Finding> = [quoted_answer]
+  repair: List<Finding> = [quoted_repair]
   for form in Form.all {
     body = before + written(text, form) + after
     expect verdicts("answer {word}", body) == (answer, answer)
@@ -202,6 +210,12 @@ test "in no form is part of an answer a leftover, or an answer that everyone get
   form = each(Form.all)
   expect verdicts("answer {quoted(text)}", written(text.trim_suffix("."), form)) == ([], [])
   expect verdicts("hint {quoted(text)}\nanswer {quoted(text)}", written(text, form)) == ([], [])
+}
+
+test "an answer is reported ahead of a repair, and a repair even if a hint has its text" {
+  lines = "  accept r k v\nanswer SECRET\nhint \"r k v\""
+  expect verdicts(lines, "r k v SECRET") == ([quoted_answer], [quoted_answer])
+  expect verdicts(lines + "\nhint SECRET", "r k v SECRET") == ([quoted_repair], [quoted_repair])
 }
 
 test "an order that points at the fault is found" {

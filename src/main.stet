@@ -23,6 +23,7 @@ import ./key_file { Assignment }
 import ./lab { Fault }
 import ./lab_file { LabFile }
 import ./listing
+import ./quoting
 import ./rebuild
 import ./roster
 import ./scoring { Penalty }

@@ -20,7 +20,7 @@ fn export(master_file: cli.File, options: Export) {
   master_bytes = io.read(master_file.path())
   master = parse_lab(master_file, master_bytes)
   handout.check_decided(master.extras)
-  warn_of_quoted_answers(master)
+  warn_of_leaks(master)
   draws = draw_for_class(master, read_roster(options.roster), options)
 
   out = options.out.path()
@@ -68,8 +68,8 @@ fn add_file(edit folder: file_trees.TreeWriter, name: Str, file: [u8]) {
 
 // It's only a warning, since a mark is the instructor's decision, and a short answer can turn up in
 // a large section by chance.
-fn warn_of_quoted_answers(master: LabFile) {
-  for finding in Auditor.new(master).warnings() { tell("warning: {finding.message()}") }
+fn warn_of_leaks(master: LabFile) {
+  for leak in quoting.possible_leaks(master) { tell("warning: {leak.message()}") }
 }
 
 const folder_options = system.TreeOptions {
