@@ -3,17 +3,21 @@
 // It takes a search, since two faults may make the same change, and one may do the work of two
 // others. The audit goes on to compare the copy with the file that those faults would make.
 import ./draw
-import ./hint_runs { Run }
+import ./hint_runs { Group }
 import ./lab { Fault, Lab }
 import ./network { Change }
 
 // Something that a fault leaves in a copy.
 type Clue = change(Change) | hint(Text)
 
+// The position of a change among all of those that the copy has.
+type ChangeId = Int
+
+// A fault whose clues are all in the copy.
 data Suspect {
   fault: read Fault,
   clues: List<Clue>,
-  changes: List<Int>,  // their positions among the copy's, in order
+  change_ids: List<ChangeId>,  // sorted, so that faults with the same changes have the same first
 }
 
 // Returns faults that can be drawn together and would make this copy, in the order of its hints.
@@ -22,13 +26,14 @@ pub fn faults_in(student: Lab, master: Lab) -> List<Fault>? {
 
   if student.hints.first_items(master.hints.size) != master.hints { return none }
   hints = student.hints[master.hints.size..]
-  unexplained = counted(clues(master.network.changes_to(student.network), hints))
+  changes = master.network.changes_to(student.network)
+  unexplained = counted(clues(changes, hints))
 
+  numbered = Set.of(changes)
   var suspects = List<Suspect>()
   for _, fault in master.faults {
-    own = clues(fault.changes, fault.hints)
-    changes = own[..fault.changes.size].filter_map(clue => unexplained.position(clue)).sorted()
-    suspect = Suspect { fault, clues: own, changes }
+    ids = fault.changes.filter_map(change => numbered.position(change.with_sorted_ends()))
+    suspect = Suspect { fault, clues: clues(fault.changes, fault.hints), change_ids: ids.sorted() }
     if suspect.fits(unexplained) { suspects.push(suspect) }
   }
 
@@ -117,26 +122,25 @@ fn Inquiry.next_to_try(self, suspects: [Suspect], open: [Size]) -> Size? {
   // Counts can't show that the hints' order is impossible, or that the suspects who'd give them
   // exclude each other, and without this every later guess would be tried first. It costs more than
   // a guess does, so it waits until one has gone wrong.
-  if scarcest.value > 0 and @has_guessed_wrong {
-    _ = try hint_runs.split(@hints, @groups(suspects, open))
-  }
+  is_worth_checking = scarcest.value > 0 and @has_guessed_wrong
+  if is_worth_checking and not hint_runs.can_split(@hints, @groups(suspects, open)) { return none }
 
   open.first_where(at => suspects[at].clues.has(scarcest.key))
 }
 
 // Returns the hints that each chosen fault gives, and that each group of open suspects could. A
 // group's suspects share their first change, so at most one of them was planted.
-fn Inquiry.groups(self, suspects: [Suspect], open: [Size]) -> List<List<Run>> {
-  var groups = Map<Int, List<Run>>(), later = Set<Int>()
+fn Inquiry.groups(self, suspects: [Suspect], open: [Size]) -> List<Group> {
+  var groups = Map<ChangeId, Group>(), later = Set<ChangeId>()
   for at in open {
-    changes = suspects[at].changes
-    groups.get_or_insert(changes[0], []).push(suspects[at].fault.hints)
-    later.extend(changes[1..])
+    ids = suspects[at].change_ids
+    groups.get_or_insert(ids[0], []).push(suspects[at].fault.hints)
+    later.extend(ids[1..])
   }
 
   // A group may give nothing, if a suspect in another one makes its change too.
   @chosen.map(fault => [fault.hints])
-    + groups.map((change, runs) => if later.has(change) { runs + [[]] } else { runs })
+    + groups.map((id, runs) => if later.has(id) { runs + [[]] } else { runs })
 }
 
 // Returns the faults in an order that gives these hints, each fault's together.
@@ -145,21 +149,6 @@ fn in_order_of(hints: [Text], faults: [Fault]) -> List<Fault>? {
     draw.are_allowed_from(faults, ordered)
   }
 
-  runs = try hint_runs.split(hints, faults.map(fault => [fault.hints]))
-  order = run_order(runs, faults, List.filled_by(faults.size, at => Size(at)))
+  order = try hint_runs.split(hints, faults.map(fault => fault.hints))
   order.map(at => copy faults[at])
-}
-
-fn run_order(runs: [Run], faults: [Fault], left: [Size]) -> List<Size> {
-  claim (every at in result { left.has(at) }) and if has_no_repeats(left) { has_no_repeats(result) }
-
-  run = runs.first() else return copy left
-  first = left.first_where(at => faults[at].hints == run) else panic("each run is a fault's")
-  [first] + run_order(runs[1..], faults, left.filter(at => at != first))
-}
-
-spec fn has_no_repeats(positions: [Size]) -> Bool {
-  every j in 0..positions.size {
-    every i in 0..j { positions[i] != positions[j] }
-  }
 }

@@ -1,8 +1,23 @@
+import random
+
 fn run_of(letters: Str) -> Run { letters.char_list().map(letter => "{letter}") }
+
+// Returns the runs that the search cuts the hints into.
+fn pieces_found(hints: [Text], groups: [Group]) -> List<Run>? {
+  var splitter = Splitter.new(hints, groups), pieces = List<Run>(), start = 0
+  if not splitter.finish(0) { return none }
+  for id in splitter.taken {
+    end = start + splitter.runs[id].size
+    pieces.push(hints[start..end])
+    start = end
+  }
+
+  pieces
+}
 
 // Each hint is a letter here.
 fn split_letters(hints: Str, groups: [List<Text>]) -> Text? {
-  runs = try split(run_of(hints), groups.map(group => group.map(letters => run_of(letters))))
+  runs = try pieces_found(run_of(hints), groups.map(group => group.map(letters => run_of(letters))))
   runs.map(run => run.join("")).join(" ")
 }
 
@@ -24,11 +39,11 @@ test "cuts that give the same runs in another order aren't tried again" {
 
 type Letter = a | b
 type Letters = List<Letter> where it.size <= 3
-type Choice = List<Letters> where it.size <= 3
-type Groups = List<Choice> where it.size <= 4
+type Levels = List<Letters> where it.size <= 3
+type Groups = List<Levels> where it.size <= 4
 
 // Returns each way to take one run from every group, in any order, without the empty runs.
-fn every_way(groups: [List<Run>]) -> Set<List<Run>> {
+fn every_way(groups: [Group]) -> Set<List<Run>> {
   var ways = Set<List<Run>>()
   last = groups.last() else return Set.of([List<Run>()])
   for way in every_way(groups[..groups.size - 1]) {
@@ -50,10 +65,26 @@ test "hints are split exactly when trying every way can split them" (drawn: Grou
     for bits in 0..1 << size {
       hints: List<Text> =
         List.filled_by(size, at => if ((bits >> at) & 1) == 0 { "a" } else { "b" })
-      match split(hints, groups) {
+      found = pieces_found(hints, groups)
+      expect can_split(hints, groups) == (found is not none)
+      match found {
         some(runs) => expect ways.has(runs) and runs.flat_map(run => run) == hints
         none => expect not possible.has(hints)
       }
     }
   }
+}
+
+type Faults = List<Letters> where it.size <= 8
+
+test "each piece gets an owner of its own, whose run it is" (drawn: Faults, seed: u64) {
+  runs = drawn.map(letters => letters.map(letter => copy letter.name))
+  var shuffled = copy runs, rng = random.new(seed)
+  rng.shuffle(edit shuffled)
+  hints = shuffled.flat_map(run => run)
+
+  order = split(hints, runs) else panic("the hints weren't split")
+  expect order.sorted() == List.filled_by(runs.size, at => Size(at))
+  expect order.flat_map(at => runs[at]) == hints
+  expect split(hints + ["a"], runs) is none
 }
