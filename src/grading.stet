@@ -1,12 +1,12 @@
 // Grades the file that a student hands in, and puts the grade into words.
 import csv
-import ./key
 import ./lab { Fault }
 import ./lab_file
 import ./listing { word }
-import ./network { Change, Network }
+import ./network { Network }
 import ./roster
 import ./scoring { Item, Penalty }
+import ./wording
 
 pub table Status | words: Str {
   graded         | "graded"
@@ -64,28 +64,12 @@ fn damage_lines(damage: Set<Item>, working: Network, found: Network) -> List<Tex
 }
 
 fn describe(item: Item, working: Network, found: Network) -> Text {
-  change: Change = match item {
-    :device(name) => {
-      if found.models.get(name) is some(model) and working.models.get(name) is some(right) {
-        return "Device {word(name)} is {word(model)}, and should be {word(right)}"
-      }
-
-      return "Device {word(name)} {describe_presence(found.models.has(name))}"
-    }
-    :port(name) => return "Port {word(name)} {describe_presence(found.ports.has(name))}"
-    :cable(a, b) => if found.peers.get(a) == b { :plug(a, b) } else { :unplug(a, b) }
-    :setting(slot) => if found.settings.get(slot) is some(value) {
-      :set(slot, value)
-    } else {
-      :unset(slot)
-    }
+  match item {
+    :device(name) => wording.device(name, found.models.get(name), working)
+    :port(name) => wording.port(name, is_there: found.ports.has(name))
+    :cable(a, b) => wording.cable(a, b, is_there: found.peers.get(a) == b)
+    :setting(slot) => wording.setting(slot, found.settings.get(slot), working)
   }
-
-  key.describe(change, working)
-}
-
-fn describe_presence(is_there: Bool) -> Str {
-  if is_there { "shouldn't be there" } else { "is missing" }
 }
 
 // The file is named only if it was renamed.

@@ -1,10 +1,12 @@
-// The instructor's key, which says what was done to each student's network.
+// The instructor's key, which says what was done to each student's network. key_file.stet reads
+// it back, so that has to accept each line that's written here, or that an older release wrote.
 import codec
 import sha256
 import ./draw { Draw }
 import ./lab { Lab }
 import ./listing { quoted, word }
-import ./network { Change, Network, Setting, Slot }
+import ./network { Change, Network, Setting }
+import ./wording
 
 // Says how to make the same files again, and gives the answers that are common to all of them.
 pub fn heading(lab: Lab, master_bytes: [u8], seed: Str, points: Size) -> Text {
@@ -43,28 +45,15 @@ fn answer_lines(lab: Lab, fault: Text?, indent: Str) -> Text {
   text
 }
 
-pub fn describe(change: Change, working: Network) -> Text {
+fn describe(change: Change, working: Network) -> Text {
   match change {
-    :set(slot, value) => describe_setting(slot, value, working)
-    :unset(slot) => describe_setting(slot, none, working)
-    :unplug(a, b) => "The cable from {word(a)} to {word(b)} is missing"
-    :plug(a, b) => "The cable from {word(a)} to {word(b)} shouldn't be there"
+    :set(slot, value) => wording.setting(slot, value, working)
+    :unset(slot) => wording.setting(slot, none, working)
+    :unplug(a, b) => wording.cable(a, b, is_there: false)
+    :plug(a, b) => wording.cable(a, b, is_there: true)
   }
 }
 
-fn describe_setting(slot: Slot, planted: Str?, working: Network) -> Text {
-  found = describe_value(planted)
-  right = describe_value(working.settings.get(slot))
-  "Setting {word(slot.owner)} {word(slot.key)} is {found}, and should be {right}"
-}
-
 fn describe_accepted(setting: Setting) -> Text {
-  "{word(setting.slot.owner)} {word(setting.slot.key)} {describe_value(setting.value)}"
-}
-
-const no_value = "unset"
-
-fn describe_value(value: Str?) -> Text {
-  text = value else return no_value
-  if text == no_value { quoted(text) } else { word(text) }
+  "{word(setting.slot.owner)} {word(setting.slot.key)} {wording.value(setting.value)}"
 }

@@ -1,4 +1,5 @@
 import ./fixtures { built, draw_from }
+import ./network { Slot }
 
 const master = """
   title T

@@ -8,6 +8,7 @@ import ./lab { Fault }
 import ./lab_file { LabFile }
 import ./roster
 import ./source
+import ./wording
 
 pub data KeyFile { seed: Text, points: Size, entries: List<Entry> }
 pub data Entry { student: Text, fingerprint: Text, faults: List<ListedFault> }
@@ -175,10 +176,5 @@ fn parse_fault(text: Str) -> ListedFault? {
 // Reads a change, an accepted repair or an answer.
 fn parse_detail(text: Str) -> Text? {
   if text.strip_prefix("Answer: ") is some(answer) { return parse_answer(answer) }
-  is_detail = (text.starts_with("Setting ") and text.contains(", and should be "))
-    or (text.starts_with("The cable from ")
-      and (text.ends_with(" is missing") or text.ends_with(" shouldn't be there")))
-    or text.starts_with("Also accepted: ")
-
-  if is_detail { text } else { none }
+  if wording.is_change(text) or text.starts_with("Also accepted: ") { text } else { none }
 }
