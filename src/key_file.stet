@@ -106,12 +106,14 @@ pub fn read(bytes: [u8]) -> KeyFile {
 }
 
 fn check_students(students: [Text]) {
-  // The blank line keeps the start of the first name from being taken for a byte-order mark.
-  listed = roster.parse("\n" + students.join("\n")) catch e {
-    fail InvalidKey { message: e.message }
+  var class = roster.Roster.new()
+  for student in students {
+    name = roster.name_on(student) else continue
+    class.add(name) catch e { fail InvalidKey { message: e.message } }
   }
 
-  if listed != students {
+  // They differ if a roster would have trimmed a name, or skipped it.
+  if class.students != students {
     fail InvalidKey { message: "it has a name that no roster could give" }
   }
 }

@@ -82,6 +82,8 @@ test "a key's names have to be ones that a roster could give" {
   expect mistake_in(text.replace("bo.lab", "../bo.lab")).starts_with("a name can't begin")
   expect mistake_in(text.replace("bo.lab", each(".lab", " bo.lab", "#bo.lab")))
     == "it has a name that no roster could give"
+  expect mistake_in(key_for(master_source, ["#bo", "ann", " Ann"])) == "Ann is listed twice"
+  expect mistake_in(key_for(master_source, ["\u{feff}ann", "bo"])) == "none"
 }
 
 fn assigned(key_text: Str, lines: Str) -> List<Assignment> {

@@ -15,26 +15,41 @@ pub fn stem(file: Str) -> Str? {
   if ending.lower_ascii() == extension { file.strip_suffix(ending) } else { none }
 }
 
-// Blank lines, and those that begin with #, are skipped.
 pub fn parse(text: Str) -> List<Text> {
-  var students = List<Text>(), keys = Set<Text>()
+  var class = Roster.new()
   for at, line in text.trim_prefix("\u{feff}").lines() {
-    name = unicode.trim(line)
-    if name.is_empty() or name.starts_with("#") { continue }
-    if not can_name_a_file(name) {
-      message = "a name can't begin with a dot, or have a slash or a control character"
-      fail InvalidRoster { line: at + 1, message }
-    }
-
-    // Some disks would take Ann.lab and ann.lab for one file.
-    if not keys.add(unicode.name_key(name)) {
-      fail InvalidRoster { line: at + 1, message: "{name} is listed twice" }
-    }
-
-    students.push(name)
+    name = name_on(line) else continue
+    class.add(name) catch e { fail InvalidRoster { line: at + 1, message: e.message } }
   }
 
-  students
+  take class.students
+}
+
+// Blank lines, and those that begin with #, have no name.
+pub fn name_on(line: Str) -> Str? {
+  name = unicode.trim(line)
+  if name.is_empty() or name.starts_with("#") { none } else { name }
+}
+
+// Students who can each have a file of their own in one folder.
+pub type Roster { pub readonly students: List<Text> = [], name_keys: Set<Text> = Set() }
+
+pub data InvalidName { message: Text }
+
+pub fn Roster.new() -> Roster { Roster {} }
+
+pub fn Roster.add(edit self, name: Str) {
+  if not can_name_a_file(name) {
+    message = "a name can't begin with a dot, or have a slash or a control character"
+    fail InvalidName { message }
+  }
+
+  // Some disks would take Ann.lab and ann.lab for one file.
+  if not @name_keys.add(unicode.name_key(name)) {
+    fail InvalidName { message: "{name} is listed twice" }
+  }
+
+  @students.push(name)
 }
 
 fn can_name_a_file(name: Str) -> Bool {
