@@ -176,19 +176,10 @@ pub fn faulty_network(working: Network, planted: [Fault]) -> Network {
     result.is_changed(working, changes_of(planted))
       and result.has_whole_cables()
       and every change in changes_of(planted) { result.has(change) and not working.has(change) }
-  }
-
-  faulty = working.changed_by(planted.flat_map(fault => fault.changes))
-  prove if working.has_whole_cables()
-      and draw.is_allowed(planted)
-      and every fault in planted { working.can_take(fault.changes) } {
-    faulty.is_changed(working, changes_of(planted))
-      and faulty.has_whole_cables()
-      and every change in changes_of(planted) { faulty.has(change) and not working.has(change) }
   } by {
     can_take_all(working, planted)
-    network.every_change_shows(working, changes_of(planted), faulty)
+    network.every_change_shows(working, changes_of(planted), result)
   }
 
-  faulty
+  working.changed_by(planted.flat_map(fault => fault.changes))
 }

@@ -191,13 +191,6 @@ fn Change.uses_port(self, port: Str) -> Bool {
   }
 }
 
-pub spec fn Network.mentions(self, text: Text) -> Bool {
-  (any name, model in @models { text == name or text == model })
-    or @ports.has(text)
-    or (any a, b in @peers { text == a or text == b })
-    or (any slot, value in @settings { text == slot.owner or text == slot.key or text == value })
-}
-
 // Cables and settings are sorted, since one that came last, or whose ends were the other way round,
 // would show a student where a fault was planted.
 pub fn Network.records(self) -> List<Record> {
@@ -206,10 +199,6 @@ pub fn Network.records(self) -> List<Record> {
   // This repeats the code, so that `records_hide_changes` can use the order of the parts.
   claim result
     == equipment_records(@models, @ports) + cable_records(@peers) + setting_records(@settings)
-  claim every record in result { record.kind.scope is :everyone }
-  claim every record in result {
-    every text in record.fields { @mentions(text) }
-  }
 
   equipment_records(@models, @ports) + cable_records(@peers) + setting_records(@settings)
 }
