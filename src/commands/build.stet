@@ -22,7 +22,9 @@ fn build(source_file: cli.File, options: Build) {
 
 // Returns the tags of the sections that are lost. The old master is checked while other runs are
 // kept out, so that `mark` can't drop a section between the check and the save.
-fn save_master(master: [u8], options: Build) -> List<Tag> {
+//
+// It takes a List because a slice would cost an extra copy of a large master.
+fn save_master(master: List<u8>, options: Build) -> List<Tag> {
   var lost = List<Tag>()
   io.update_private(options.out.path(), existing => {
     claim if succeeds and existing is some(bytes) { rebuild.keeps_drops(bytes, result) }
