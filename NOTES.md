@@ -28,11 +28,9 @@ None.
 
 ## Other rules
 ### Labs and masters
-- Lab files have this program's own format (FORMAT.md), and not that of any network simulator.
 - A fault is worth 1 to 65,535 points. It needs a change, and each change has to alter the network.
 - An `accept` line needs only an owner that exists.
 - An unknown section mustn't use the shared pool. Nothing checks that, even if it's marked safe.
-- `drop` leaves a section out of students' files, and keeps it in the master.
 - `audit` and `grade` take a master's undecided section as dropped.
 - `build --replace` compares only with the file that it replaces. One that's damaged, or isn't a lab
   file, has no sections to drop or lose. A section whose mark has lapsed is undecided, and not dropped.
