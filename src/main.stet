@@ -90,6 +90,10 @@ claim never uses files except [
   add_file,
 ]
 
+// Nothing else may add to the students' folder, or the claims on `export` wouldn't cover it.
+claim never uses file_trees.TreeWriter.add_file except [add_file]
+claim never uses add_file except [export]
+
 fn main() -> u8 {
   command = cli.read<Command>("labmaker") catch e { return cli.report(e) }
   run(command) catch e {

@@ -58,10 +58,6 @@ spec fn is_assignment(file: [u8], master: LabFile, points: Int) -> Bool {
   }
 }
 
-// Nothing else may add to the students' folder, or the claims on `export` wouldn't cover it.
-claim never uses file_trees.TreeWriter.add_file except [add_file]
-claim never uses add_file except [export]
-
 fn add_file(edit folder: file_trees.TreeWriter, name: Str, file: [u8]) {
   folder.add_file(name, add => add(file))
 }
