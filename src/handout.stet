@@ -62,6 +62,8 @@ pub proof fn repairs_leave_no_trace(master: LabFile, planted: [Fault], bare: [Fa
   claim copy_with(master, planted) == copy_with(master, bare)
 
   prove changes_of(planted) == changes_of(bare)
+
+  // Besides its changes, a copy takes only the hints from a fault.
   prove planted.flat_map(fault => fault.hints) == bare.flat_map(fault => fault.hints)
 }
 

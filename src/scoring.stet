@@ -25,6 +25,7 @@ pub fn score(working: Network, planted: [Fault], found: Network, penalty: Penalt
   given = handout.faulty_network(working, planted)
   var earned = 0, is_repaired = List<Bool>()
   for at, fault in planted {
+    // So far, exactly the faults that count as repaired have earned their points.
     invariant earned == points_earned(planted[..at], working, planted, found)
 
     counts = has_repair(fault, working, given, found)
